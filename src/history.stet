@@ -1,12 +1,13 @@
 // Every version of every field, in the order of their commits.
 //
 // Moments count commits: the store is empty at moment 0, and its first commit makes moment 1.
-import ./field { Field }
+import ./field { Field, Name }
 
 // A version's position in the history, which never changes.
 pub type VersionId = Size
 
-pub type Content = value(Text) | deleted
+// `erased` is the blank marker that an erasure leaves in a value's place.
+pub type Content = value(Text) | deleted | erased
 
 // `source` is the version that this one was copied from.
 pub data Version { field: Field, content: Content, source: VersionId? = none }
@@ -17,11 +18,15 @@ pub type History {
   ids_by_field: Map<Field, List<VersionId>> = Map(),  // Each list is oldest first.
 }
   claim every id in 0..@versions.size { agrees_with_source(@versions[..id], @versions[id]) }
+  claim every field, ids in @ids_by_field {
+    every id in ids { id < @versions.size and @versions[id].field == field }
+  }
 
 // A version that claims to be a copy, and isn't one.
 pub type FalseCopy {}
 
-// A copy comes after its source, and holds no value but its source's.
+// A copy comes after its source, and holds no value but its source's. So no copy outlives an erased
+// original.
 fn agrees_with_source(earlier: [Version], version: Version) -> Bool {
   source = version.source else return true
   source < earlier.size
@@ -70,4 +75,73 @@ fn History.size_at(self, moment: Size) -> Size {
   require moment <= @now()
 
   if moment == 0 { 0 } else { @commit_ends[moment - 1] }
+}
+
+// Whether a version is in one of the person's fields, or was copied from one by any route.
+pub spec fn comes_from(versions: [Version], id: Int, person: Str) -> Bool {
+  decreases id
+
+  0 <= id < versions.size
+    and (versions[id].field.owner == person
+      or versions[id].source is some(source)
+        and source < id
+        and comes_from(versions, source, person))
+}
+
+// Whether erasing the person has to blank a version.
+pub spec fn must_erase(versions: [Version], id: Int, person: Str) -> Bool {
+  comes_from(versions, id, person) and versions[id].content is :value(_)
+}
+
+// Blanks the person's values and all their copies. Returns the versions that it blanked, oldest
+// first.
+pub fn History.erase(edit self, person: Name) -> List<VersionId> {
+  spec was = old @versions
+  claim @versions.size == was.size and @now() == (old self).now()
+  claim every id in 0..was.size {
+    @versions[id]
+      == if must_erase(was, id, person) { Version { ..was[id], content: :erased } } else { was[id] }
+  }
+
+  claim every id in 0..was.size { result.has(id) == must_erase(was, id, person) }
+  claim result.size == range_list(0, was.size).count(id => must_erase(was, id, person))
+
+  // None of the person's fields reads as a value, at any moment.
+  claim every field: Field, moment: Size {
+    if moment <= @now() and field.owner == person { @read(field, moment) is not some(:value(_)) }
+  }
+
+  // Every read finds the same version as before, so only those that were blanked read differently.
+  claim every field: Field, moment: Size {
+    if moment <= @now() { @find(field, moment) == (old self).find(field, moment) }
+  }
+
+  is_theirs = trace_copies(@versions, person)
+  var blanked = List<VersionId>()
+  for id in 0..@versions.size {
+    if is_theirs[id] and @versions[id].content is :value(_) {
+      @versions[id].content = :erased
+      blanked.push(id)
+    }
+  }
+
+  blanked
+}
+
+// Says for each version whether it came from the person. Sources come first, so one pass is enough.
+fn trace_copies(versions: [Version], person: Str) -> List<Bool> {
+  proved require every id, version in versions {
+    if version.source is some(source) { source < id }
+  }
+
+  claim result.size == versions.size
+  claim every id in 0..versions.size { result[id] == comes_from(versions, id, person) }
+
+  var is_theirs = List<Bool>()
+  for version in versions {
+    is_copy = version.source is some(source) and is_theirs[source]
+    is_theirs.push(is_copy or version.field.owner == person)
+  }
+
+  is_theirs
 }

@@ -23,3 +23,38 @@ test "a copy has to follow its source, and match it" {
   expect history.append([copied("desk/mail", "b", 0)]) fails FalseCopy {}
   expect history.append([copied("desk/mail", "a", 2)]) fails FalseCopy {}
 }
+
+// Ada's address goes to Bob's form, and from there to the desk's.
+fn chain_of_copies() -> History {
+  var history = History.new()
+  history.append([typed("ada/email", "a"), typed("adam/email", "a")])
+  history.append([copied("bob/referee", "a", 0), typed("ada/email", "b")])
+  history.append([copied("desk/mail", "a", 2), deleted("ada/email")])
+  history.append([typed("desk/mail", "c")])
+  history
+}
+
+test "an erasure follows copies of copies, and leaves the rest" {
+  var history = chain_of_copies()
+  expect history.erase("ada") == [0, 2, 3, 4]
+
+  expect history.read(named("ada/email"), each(1, 2)) == :erased
+  expect history.read(named("ada/email"), 3) == :deleted
+  expect history.read(named("desk/mail"), 3) == :erased
+  expect history.read(named("desk/mail"), 4) == :value("c")
+  expect history.read(named("adam/email"), 4) == :value("a")
+  expect history.erase("ada") == []
+}
+
+test "erasing a copy leaves its original" {
+  var history = chain_of_copies()
+  expect history.erase("bob") == [2, 4]
+  expect history.read(named("ada/email"), 1) == :value("a")
+  expect history.erase("ada") == [0, 3]
+}
+
+test "an erased value can't come back as a copy" {
+  var history = chain_of_copies()
+  _ = history.erase("ada")
+  expect history.append([copied("desk/mail", "a", 0)]) fails FalseCopy {}
+}
