@@ -1,0 +1,92 @@
+// One session's unfinished work: the snapshot that it sees, what it has read and what it will
+// write.
+import ./field { Field }
+import ./history { Content, History, Version, VersionId }
+
+// Why a step was refused. A refused step changes nothing, except that a commit ends its
+// transaction.
+pub table Refusal | message: Str {
+  not_open        | "no transaction is open"
+  already_open    | "a transaction is already open"
+  future          | "that moment hasn't come yet"
+  no_value        | "there's no value to copy"
+  conflict        | "another commit changed the same field first"
+}
+
+// Where a value was found: in the history, or at a position in the transaction's own writes.
+type Place = committed(VersionId) | pending(Size)
+
+type Write { field: Field, content: Content, source: Place? = none }
+
+pub type Transaction {
+  pub readonly snapshot: Size,
+  pub readonly values_read: Set<VersionId> = Set(),
+  writes: List<Write> = [],  // One that's overwritten stays, since a copy may lead through it.
+  latest_writes: Map<Field, Size> = Map(),
+}
+
+pub fn Transaction.new(snapshot: Size) -> Transaction { Transaction { snapshot } }
+
+// Reads a field as the transaction sees it, or as it was at an earlier moment.
+pub fn Transaction.get(edit self, history: History, field: Field, at: Size? = none) -> Content? {
+  @read(history, try @locate(history, field, at))
+}
+
+pub fn Transaction.set(edit self, take field: Field, take value: Text) {
+  @write(Write { field, content: :value(value) })
+}
+
+pub fn Transaction.delete(edit self, take field: Field) {
+  @write(Write { field, content: :deleted })
+}
+
+pub fn Transaction.copy_value(edit self, history: History, from: Field, at: Size?, take to: Field) {
+  source = @locate(history, from, at) else fail Refusal.no_value
+  content = @read(history, source)
+  if content is not :value(_) { fail Refusal.no_value }
+  @write(Write { field: to, content, source })
+}
+
+// The first of two overlapping transactions to commit a field wins.
+pub fn Transaction.has_conflict(self, history: History) -> Bool {
+  @latest_writes.any((field, _) => {
+    history.ids_of(field).last() is some(id) and history.moment_of(id) > @snapshot
+  })
+}
+
+// Returns the writes as versions, the first of which will get this id.
+pub fn Transaction.versions(self, first_id: VersionId) -> List<Version> {
+  @writes.map(write => Version {
+    field: write.field,
+    content: write.content,
+    source: write.source.map(source => match source {
+      :committed(id) => id
+      :pending(position) => first_id + position
+    }),
+  })
+}
+
+fn Transaction.locate(self, history: History, field: Field, at: Size?) -> Place? {
+  if at is none and @latest_writes.get(field) is some(position) { return :pending(position) }
+  moment = at else @snapshot
+  if moment > @snapshot { fail Refusal.future }
+  :committed(try history.find(field, moment))
+}
+
+// Every value that a transaction sees comes through here, so that an erasure can tell who has seen
+// it.
+fn Transaction.read(edit self, history: History, place: Place) -> Content {
+  match place {
+    :pending(position) => @writes[position].content
+    :committed(id) => {
+      content = history.versions[id].content
+      if content is :value(_) { @values_read.add(id) }
+      content
+    }
+  }
+}
+
+fn Transaction.write(edit self, take write: Write) {
+  @latest_writes[write.field] = @writes.size
+  @writes.push(write)
+}
