@@ -1,43 +1,61 @@
 // The history and the sessions that work on it, with snapshot isolation. This is all in memory.
 import ./field { Field, Name }
-import ./history { Content, History }
+import ./history { Content, History, VersionId, must_erase }
 import ./transaction { Refusal, Transaction }
 
-pub type Engine {
-  pub readonly history: History,
-  transactions: Map<Name, Transaction> = Map(),  // By the name of the session.
-}
+// A stopped transaction's writes are gone. Its session is refused until it commits or aborts, so
+// that the rest of its steps can't run as if nothing had happened.
+type Session = open(Transaction) | stopped
+
+// What an erasure did: the versions that it blanked, oldest first, and the sessions that it
+// stopped.
+pub data Erasure { blanked: List<VersionId>, stopped: List<Name> }
+
+pub type Engine { pub readonly history: History, sessions: Map<Name, Session> = Map() }
+  // No transaction that's still open has read a value that is now erased.
+  claim every _, session in @sessions {
+    if session is :open(transaction) {
+      every id in transaction.values_read {
+        id < @history.versions.size and @history.versions[id].content is :value(_)
+      }
+    }
+  }
 
 pub fn Engine.new(take history: History) -> Engine { Engine { history } }
 
 pub fn Engine.begin(edit self, session: Name) {
-  if @transactions.has(session) { fail Refusal.already_open }
-  @transactions[session] = Transaction.new(@history.now())
+  if @sessions.has(session) { fail Refusal.already_open }
+  @sessions[session] = :open(Transaction.new(@history.now()))
 }
 
 pub fn Engine.get(edit self, session: Name, field: Field, at: Size? = none) -> Content? {
-  edit transaction = @transactions.get(session) else fail Refusal.not_open
+  edit transaction = open_transaction(edit @sessions, session)
   transaction.get(@history, field, at)
 }
 
 pub fn Engine.set(edit self, session: Name, take field: Field, take value: Text) {
-  edit transaction = @transactions.get(session) else fail Refusal.not_open
+  edit transaction = open_transaction(edit @sessions, session)
   transaction.set(field, value)
 }
 
 pub fn Engine.delete(edit self, session: Name, take field: Field) {
-  edit transaction = @transactions.get(session) else fail Refusal.not_open
+  edit transaction = open_transaction(edit @sessions, session)
   transaction.delete(field)
 }
 
 pub fn Engine.copy_value(edit self, session: Name, from: Field, at: Size?, take to: Field) {
-  edit transaction = @transactions.get(session) else fail Refusal.not_open
+  edit transaction = open_transaction(edit @sessions, session)
   transaction.copy_value(@history, from, at, to)
 }
 
 // Ends the transaction. Returns the new moment, or none if there was nothing to write.
 pub fn Engine.commit(edit self, session: Name) -> Size? {
-  transaction = @transactions.swap_remove(session) else fail Refusal.not_open
+  claim if (old @sessions).get(session) is some(:stopped) {
+    fails Refusal.stopped and identical(@history, old @history)
+  }
+
+  ended = @sessions.swap_remove(session) else fail Refusal.not_open
+  :open(transaction) = ended else fail Refusal.stopped
   if transaction.has_conflict(@history) { fail Refusal.conflict }
 
   versions = transaction.versions(@history.versions.size)
@@ -47,8 +65,38 @@ pub fn Engine.commit(edit self, session: Name) -> Size? {
 }
 
 pub fn Engine.abort(edit self, session: Name) {
-  if @transactions.swap_remove(session) is none { fail Refusal.not_open }
+  if @sessions.swap_remove(session) is none { fail Refusal.not_open }
+}
+
+// Erases the person from the history, and stops each transaction that could write them back.
+pub fn Engine.erase(edit self, person: Name) -> Erasure {
+  // It stops those that read an erased value or wrote to the person's fields, and no others.
+  claim every name, session in old @sessions {
+    if session is :open(transaction)
+        and ((any id in transaction.values_read { must_erase(old @history.versions, id, person) })
+          or (any write in transaction.writes { write.field.owner == person })) {
+      @sessions.get(name) is some(:stopped)
+    } else {
+      @sessions.get(name) is some(now) and identical(now, session)
+    }
+  }
+
+  blanked = @history.erase(person)
+  var stopped = List<Name>()
+  for name, edit session in @sessions {
+    if session is :open(transaction) and transaction.must_stop(@history, person) {
+      session = :stopped
+      stopped.push(name)
+    }
+  }
+
+  Erasure { blanked, stopped: stopped.sorted() }
 }
 
 // Returns the sessions that have begun a transaction and not ended it, in order of name.
-pub fn Engine.unfinished_sessions(self) -> List<Name> { @transactions.keys().sorted() }
+pub fn Engine.unfinished_sessions(self) -> List<Name> { @sessions.keys().sorted() }
+
+fn open_transaction(sessions: Map<Name, Session>, name: Name) -> edit Transaction fails Refusal {
+  edit session = sessions.get(name) else fail Refusal.not_open
+  if edit session is :open(transaction) { transaction } else { fail Refusal.stopped }
+}

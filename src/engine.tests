@@ -63,3 +63,39 @@ test "a session has one transaction at a time, and an abort drops it" {
   expect engine.commit("ann") fails Refusal.not_open
   expect engine.history.now() == 2
 }
+
+type Contact = reads | reads_the_past | reads_a_copy | copies | writes | copies_in
+
+test "an erasure stops a transaction that has touched the person, and no other" {
+  var engine = desk()
+  engine.copy_value("ann", named("ada/email"), none, named("desk/mail"))
+  expect engine.commit("ann") == 3
+
+  engine.begin("ann")
+  match each(Contact.all) {
+    :reads => _ = engine.get("ann", named("ada/email"))
+    :reads_the_past => _ = engine.get("ann", named("ada/email"), at: 1)
+    :reads_a_copy => _ = engine.get("ann", named("desk/mail"))
+    :copies => engine.copy_value("ann", named("desk/mail"), none, named("desk/spare"))
+    :writes => engine.set("ann", named("ada/phone"), "555")
+    :copies_in => engine.copy_value("ann", named("bob/email"), none, named("ada/referee"))
+  }
+
+  engine.copy_value("ben", named("bob/email"), none, named("desk/spare"))
+  expect engine.erase("ada") == Erasure { blanked: [0, 2, 3], stopped: ["ann"] }
+
+  expect engine.get("ann", named("bob/email")) fails Refusal.stopped
+  expect engine.begin("ann") fails Refusal.already_open
+  expect engine.commit("ann") fails Refusal.stopped
+  expect engine.commit("ben") == 4
+}
+
+test "a snapshot from before an erasure shows only the marker" {
+  var engine = desk()
+  expect engine.erase("ada").stopped == []
+  expect engine.get("ann", named("ada/email")) == :erased
+  expect engine.copy_value("ann", named("ada/email"), 1, named("desk/mail")) fails Refusal.no_value
+
+  expect engine.erase("ada").stopped == []
+  expect engine.commit("ann") is none
+}

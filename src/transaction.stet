@@ -1,6 +1,6 @@
 // One session's unfinished work: the snapshot that it sees, what it has read and what it will
 // write.
-import ./field { Field }
+import ./field { Field, Name }
 import ./history { Content, History, Version, VersionId }
 
 // Why a step was refused. A refused step changes nothing, except that a commit ends its
@@ -11,24 +11,32 @@ pub table Refusal | message: Str {
   future          | "that moment hasn't come yet"
   no_value        | "there's no value to copy"
   conflict        | "another commit changed the same field first"
+  stopped         | "an erasure stopped this transaction"
 }
 
 // Where a value was found: in the history, or at a position in the transaction's own writes.
-type Place = committed(VersionId) | pending(Size)
+pub type Place = committed(VersionId) | pending(Size)
 
-type Write { field: Field, content: Content, source: Place? = none }
+pub data Write { field: Field, content: Content, source: Place? = none }
 
 pub type Transaction {
   pub readonly snapshot: Size,
   pub readonly values_read: Set<VersionId> = Set(),
-  writes: List<Write> = [],  // One that's overwritten stays, since a copy may lead through it.
+  // One that's overwritten stays, since a copy may lead through it.
+  pub readonly writes: List<Write> = [],
   latest_writes: Map<Field, Size> = Map(),
 }
+  // A read is never forgotten.
+  claim every method {
+    every id in old @values_read { @values_read.has(id) }
+  }
 
 pub fn Transaction.new(snapshot: Size) -> Transaction { Transaction { snapshot } }
 
 // Reads a field as the transaction sees it, or as it was at an earlier moment.
 pub fn Transaction.get(edit self, history: History, field: Field, at: Size? = none) -> Content? {
+  claim if succeeds { @has_noted(history, (old self).locate(history, field, at)) }
+
   @read(history, try @locate(history, field, at))
 }
 
@@ -41,6 +49,8 @@ pub fn Transaction.delete(edit self, take field: Field) {
 }
 
 pub fn Transaction.copy_value(edit self, history: History, from: Field, at: Size?, take to: Field) {
+  claim if succeeds { @has_noted(history, (old self).locate(history, from, at)) }
+
   source = @locate(history, from, at) else fail Refusal.no_value
   content = @read(history, source)
   if content is not :value(_) { fail Refusal.no_value }
@@ -52,6 +62,13 @@ pub fn Transaction.has_conflict(self, history: History) -> Bool {
   @latest_writes.any((field, _) => {
     history.ids_of(field).last() is some(id) and history.moment_of(id) > @snapshot
   })
+}
+
+// Whether the transaction could write the person's values back, given that they've just been erased
+// from this history.
+pub fn Transaction.must_stop(self, history: History, person: Name) -> Bool {
+  @values_read.any(id => history.versions[id].content is :erased)
+    or @writes.any(write => write.field.owner == person)
 }
 
 // Returns the writes as versions, the first of which will get this id.
@@ -83,6 +100,15 @@ fn Transaction.read(edit self, history: History, place: Place) -> Content {
       if content is :value(_) { @values_read.add(id) }
       content
     }
+  }
+}
+
+// If a committed value is at this place, it's among those that the transaction has read.
+spec fn Transaction.has_noted(self, history: History, place: Place?) -> Bool {
+  if place is some(:committed(id))
+      and id < history.versions.size
+      and history.versions[id].content is :value(_) {
+    @values_read.has(id)
   }
 }
 
