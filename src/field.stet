@@ -14,8 +14,9 @@ pub fn parse_name(text: Str) -> Name? { Name.of(Text(text)) }
 // A field is written as `owner/name`, as in `ada/application.email`.
 pub data Field { owner: Name, name: Name }
 
-pub Field is Shown {
+pub Field is Shown, FromText {
   fn text(self) -> Text { "{@owner}/{@name}" }
+  fn read(text: Str) -> Field? { parse_field(text) }
 }
 
 pub fn parse_field(text: Str) -> Field? {

@@ -1,0 +1,50 @@
+// The entries of the log, and how a file holds them. Each is one line: a CRC-32 in hex, a tab, and
+// the entry as JSON. It's plain text so that anyone can search the files for an erased value.
+import crc
+import json { Json }
+import ./history { Version }
+
+pub data Commit { moment: Size, versions: List<Version> }
+
+pub type Entry = commit(Commit)
+Entry is Json { is_saved = true }
+
+const checksum_size = 8
+
+// JSON escapes tabs, so this is found only after a checksum.
+const entry_start = "\t\{\""
+
+// What a file holds. Whatever follows `whole_size` is an entry that a crash cut short.
+pub data Contents { entries: List<Entry>, whole_size: Size }
+
+pub data BadLine { number: Int }
+
+pub fn encode(entry: Entry) -> Text {
+  body = json.encode(entry)
+  "{checksum(body)}\t{body}\n"
+}
+
+// Each entry is synced before the next is written, so a crash can tear only the last one. A bad
+// line that has another after it is damage.
+pub fn decode(file: [u8]) -> Contents {
+  var entries = List<Entry>(), at: Size = 0
+  while checked_body(file[at..]) is some(body) {
+    // With a good checksum it isn't torn, so it mustn't be dropped. A newer release may have
+    // written it.
+    entry = json.decode_saved<Entry>(body) catch _ { fail BadLine { number: entries.size + 1 } }
+    entries.push(entry)
+    at += checksum_size + body.size + 2
+  }
+
+  after_start = file[min(at + checksum_size + 1, file.size)..]
+  if after_start.contains(entry_start) { fail BadLine { number: entries.size + 1 } }
+  Contents { entries, whole_size: at }
+}
+
+// Returns the JSON of the first line, if the line is complete and matches its checksum.
+fn checked_body(bytes: [u8]) -> [u8]? {
+  (stated, some(body)) = bytes[..try bytes.find('\n')].cut('\t') else return none
+  if stated == checksum(body).bytes { body } else { none }
+}
+
+fn checksum(body: [u8]) -> Text { Int(crc.crc32(0, body)).hex(checksum_size) }
