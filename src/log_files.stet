@@ -1,0 +1,154 @@
+// A store's folder: settings.json, and the log, which is cut into the files 000001.log, 000002.log
+// and so on. Only the last one grows.
+import file_changes
+import file_trees
+import io
+import json { Json }
+import ./entry { Entry }
+
+pub type FileBytes = Int where it >= 1
+
+// A log file takes no more entries once it has `file_bytes` bytes.
+data Settings { file_bytes: FileBytes }
+Settings is Json { is_saved = true }
+
+const settings_name = "settings.json"
+const lock_wait = 10s
+
+pub type Problem =
+  | not_a_store
+  | not_empty
+  | in_use
+  | stray(name: Text)
+  | missing(file: Int)
+  | damaged(file: Int, line: Int)
+
+pub Problem is Shown {
+  fn text(self) -> LogLine {
+    match self {
+      :not_a_store => "it isn't a store, or its settings.json is damaged"
+      :not_empty => "a new store needs an empty folder"
+      :in_use => "another run is using the store"
+      :stray(name) => "{name} isn't one of the store's files, so move it out of the folder"
+      :missing(file) => "{file_name(file)} is missing"
+      :damaged(file, line) => "{file_name(file)} is damaged at line {line}"
+    }
+  }
+}
+
+// An open log, which keeps other runs out. After any failure, drop it and open it again.
+pub unique type LogFiles {
+  folder: Path,
+  settings: Settings,
+  last_file: Int,
+  tail: io.Appender,
+  lock: io.Lock,
+}
+
+// An entry that doesn't follow from the ones before it.
+pub data OutOfPlace {}
+
+pub fn create(folder: Path, file_bytes: FileBytes) {
+  io.make_folders(folder)
+  _lock = lock_folder(folder)
+  if io.list_names(folder).any(name => not file_trees.is_unfinished(name)) {
+    fail Problem.not_empty
+  }
+
+  io.save("{folder}/{settings_name}", json.encode(Settings { file_bytes }))
+}
+
+// Passes each entry to `replay`, oldest first, with the number of its file.
+pub fn open(folder: Path, replay: fn(Int, Entry) fails OutOfPlace) -> LogFiles {
+  settings = read_settings(folder)
+  lock = lock_folder(folder)
+
+  // A killed run may have left values in a half-written copy of a file, where no erasure would
+  // look.
+  _ = file_changes.remove_temps(folder)
+  io.sync(folder)
+
+  file_count = count_files(folder)
+  var whole_size: Size = 0
+  for file in 1..=file_count {
+    contents = read_file(folder, file, may_be_torn: file == file_count)
+    for index, each_entry in contents.entries {
+      replay(file, each_entry) catch _ { fail Problem.damaged(file, index + 1) }
+    }
+
+    whole_size = contents.whole_size
+  }
+
+  // The same goes for a torn entry. And a whole one mustn't be shown until it's known to be
+  // durable.
+  last_file = max(file_count, 1)
+  var tail = io.open_appender(file_path(folder, last_file))
+  if tail.size > whole_size {
+    Log.line("dropped an unfinished entry from the end of {file_name(last_file)}")
+    tail.cut_to(whole_size)
+  }
+
+  tail.sync()
+  LogFiles { folder, settings, last_file, tail, lock }
+}
+
+// Returns the number of the entry's file, once the entry is durable.
+pub fn LogFiles.append(edit self, new_entry: Entry) -> Int {
+  claim if succeeds { io.Appender.sync returned _ }
+  claim before io.Appender.sync(_) { io.Appender.add returned _ }
+
+  if @tail.size >= @settings.file_bytes {
+    @last_file += 1
+    @tail = io.open_appender(file_path(@folder, @last_file))
+  }
+
+  @tail.add(entry.encode(new_entry))
+  @tail.sync()
+  @last_file
+}
+
+fn lock_folder(folder: Path) -> io.Lock {
+  io.lock("{folder}/", lock_wait) catch io.Error { reason: :busy, .. } { fail Problem.in_use }
+}
+
+fn read_settings(folder: Path) -> Settings {
+  saved = io.read("{folder}/{settings_name}") catch io.Error { reason: :missing, .. } {
+    fail Problem.not_a_store
+  }
+
+  json.decode_saved<Settings>(saved) catch _ { fail Problem.not_a_store }
+}
+
+// Counts the log's files. Any other file is refused, since it could be a copy that keeps what an
+// erasure has removed.
+fn count_files(folder: Path) -> Int {
+  var files = List<Int>()
+  for name in io.list_names(folder) {
+    if name != settings_name { files.push(file_number(name) else fail Problem.stray(name)) }
+  }
+
+  for index, file in files.sorted() {
+    if file != index + 1 { fail Problem.missing(index + 1) }
+  }
+
+  files.size
+}
+
+fn read_file(folder: Path, file: Int, may_be_torn: Bool) -> entry.Contents {
+  bytes = io.read(file_path(folder, file))
+  contents = entry.decode(bytes) catch bad { fail Problem.damaged(file, bad.number) }
+  if contents.whole_size < bytes.size and not may_be_torn {
+    fail Problem.damaged(file, contents.entries.size + 1)
+  }
+
+  contents
+}
+
+fn file_name(file: Int) -> Text { "{file.zero_pad(6)}.log" }
+
+fn file_path(folder: Path, file: Int) -> Path { "{folder}/{file_name(file)}" }
+
+fn file_number(name: Str) -> Int? {
+  file = try (try name.strip_suffix(".log")).to_int()
+  if file >= 1 and name == file_name(file) { file } else { none }
+}
