@@ -1,0 +1,84 @@
+// The lines of a script. README.md lists them.
+import json
+import ./field { Field, Name, parse_field, parse_name }
+
+// A field, and optionally a past moment at which to read it.
+pub data Lookup { field: Field, at: Size? = none }
+
+// What a session can do.
+pub type Step =
+  | begin
+  | get(Lookup)
+  | set(Field, Text)
+  | copy_value(from: Lookup, to: Field)
+  | delete(Field)
+  | commit
+  | abort
+
+pub type Command = step(session: Name, Step) | get(Lookup)
+
+// No message repeats the line, since it may hold a value, and messages end up in logs.
+pub table Mistake | message: Str {
+  not_utf8        | "the line isn't UTF-8"
+  unknown         | "expected a command, such as `ann: begin` or `get ada/email`"
+  bad_name        | "a name may hold only a to z, 0 to 9, '-', '_' and '.'"
+  bad_field       | "expected a field in lower case, such as ada/application.email"
+  bad_moment      | "expected a moment, such as 3"
+  bad_value       | "expected one value in double quotes, written as in JSON"
+}
+
+// Returns none for a blank line or a comment.
+pub fn parse(bytes: [u8]) -> Command? {
+  line = (bytes.utf8() else fail Mistake.not_utf8).trim()
+  if line.is_empty() or line.starts_with("#") { return none }
+
+  value_start = line.find('"') else line.size
+  words = line[..value_start].words().list()
+  quoted = line[value_start..]
+  if words.first()?.strip_suffix(":") is some(session) {
+    return :step(name_in(session), parse_step(words[1..], quoted))
+  }
+
+  if not quoted.is_empty() { fail Mistake.unknown }
+  match words {
+    ["get", ..] => :get(lookup_in(words[1..]))
+    else => fail Mistake.unknown
+  }
+}
+
+fn parse_step(words: [Str], quoted: Str) -> Step {
+  if words is ["set", field, ..] {
+    if words.size > 2 { fail Mistake.bad_value }
+    return :set(field_in(field), json.try_decode<Text>(quoted) else fail Mistake.bad_value)
+  }
+
+  if not quoted.is_empty() { fail Mistake.unknown }
+  match words {
+    ["begin"] => :begin
+    ["get", ..] => :get(lookup_in(words[1..]))
+    ["copy", _, "to", to] | ["copy", _, "at", _, "to", to] => {
+      :copy_value(lookup_in(words[1..words.size - 2]), field_in(to))
+    }
+    ["delete", field] => :delete(field_in(field))
+    ["commit"] => :commit
+    ["abort"] => :abort
+    else => fail Mistake.unknown
+  }
+}
+
+fn lookup_in(words: [Str]) -> Lookup {
+  match words {
+    [field] => Lookup { field: field_in(field) }
+    [field, "at", moment] => Lookup { field: field_in(field), at: moment_in(moment) }
+    else => fail Mistake.unknown
+  }
+}
+
+fn name_in(word: Str) -> Name { parse_name(word) else fail Mistake.bad_name }
+
+fn field_in(word: Str) -> Field { parse_field(word) else fail Mistake.bad_field }
+
+fn moment_in(word: Str) -> Size {
+  number = word.parse_digits(10) else fail Mistake.bad_moment
+  Size.of(number) else fail Mistake.bad_moment
+}
