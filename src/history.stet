@@ -53,6 +53,13 @@ pub fn History.moment_of(self, id: VersionId) -> Size {
   @commit_ends.partition_point(end => end <= id) + 1
 }
 
+// Returns the versions that one commit wrote.
+pub fn History.committed_at(self, moment: Size) -> [Version] {
+  require 1 <= moment <= @now()
+
+  @versions[@size_at(moment - 1)..@size_at(moment)]
+}
+
 // Returns all of a field's versions, oldest first.
 pub fn History.ids_of(self, field: Field) -> [VersionId] { @ids_by_field.get(field) else [] }
 

@@ -26,7 +26,7 @@ pub type Problem =
 pub Problem is Shown {
   fn text(self) -> LogLine {
     match self {
-      :not_a_store => "it isn't a store, or its settings.json is damaged"
+      :not_a_store => "that folder isn't a store, or its settings.json is damaged"
       :not_empty => "a new store needs an empty folder"
       :in_use => "another run is using the store"
       :stray(name) => "{name} isn't one of the store's files, so move it out of the folder"

@@ -1,0 +1,51 @@
+// Runs a script's commands on a store, and prints what came of each.
+import ./field { Name }
+import ./script { Command, Step }
+import ./store { Store }
+import ./transaction { Refusal }
+import ./views
+
+pub type Outcome = done | refused
+
+// A refusal is printed like any other answer. A failure of the store is passed on.
+pub fn run(edit store: Store, command: Command) -> Outcome {
+  perform(edit store, command) catch Refusal(refusal) {
+    prefix = if command is :step(session, _) { "{session}: " } else { "" }
+    Console.print("{prefix}refused: {refusal.message}")
+    return :refused
+  }
+
+  :done
+}
+
+// Reports the transactions that the script left open, whose writes are lost.
+pub fn finish(store: Store) -> Outcome {
+  sessions = store.engine.unfinished_sessions()
+  for session in sessions { Console.print("{session}: aborted, since the script ended") }
+  if sessions.is_empty() { :done } else { :refused }
+}
+
+fn perform(edit store: Store, command: Command) {
+  match command {
+    :step(session, step) => take_step(edit store, session, step)
+    :get(lookup) => Console.print(views.get(store.engine.history, lookup))
+  }
+}
+
+fn take_step(edit store: Store, session: Name, step: Step) {
+  match step {
+    :begin => store.engine.begin(session)
+    :get(lookup) => {
+      content = store.engine.get(session, lookup.field, lookup.at)
+      Console.print("{session}: {views.field_line(lookup.field, content)}")
+    }
+    :set(field, value) => store.engine.set(session, field, value)
+    :copy_value(from, to) => store.engine.copy_value(session, from.field, from.at, to)
+    :delete(field) => store.engine.delete(session, field)
+    :commit => match store.commit(session) {
+      some(moment) => Console.print("{session}: committed moment {moment}")
+      none => Console.print("{session}: committed, with nothing to write")
+    }
+    :abort => store.engine.abort(session)
+  }
+}
