@@ -60,6 +60,11 @@ pub fn History.committed_at(self, moment: Size) -> [Version] {
   @versions[@size_at(moment - 1)..@size_at(moment)]
 }
 
+// Returns every field that has ever been written, in order of owner and then name.
+pub fn History.fields(self) -> List<Field> {
+  @ids_by_field.keys().sorted_by(field => (field.owner[..], field.name[..]))
+}
+
 // Returns all of a field's versions, oldest first.
 pub fn History.ids_of(self, field: Field) -> [VersionId] { @ids_by_field.get(field) else [] }
 

@@ -39,6 +39,44 @@ test "a later run reads every moment" with scenarios {
   })
 }
 
+test "snapshots, a field's history and a value's origins" with scenarios {
+  lines = """
+    show at 0
+    show at 2
+    ann: begin
+    ann: delete bob/application.phone
+    ann: commit
+    show bob
+    show ada at 3
+    history bob/application.phone
+    history bob/nickname
+    trace bob/referee.email
+    trace bob/referee.email at 3
+    """
+  stdout = """
+    moment 0
+    moment 2
+      ada/application.email = "ada@example.org"
+      bob/application.email = "bob@example.org"
+      desk/badge.email = "ada@example.org"
+    ann: committed moment 5
+    moment 5
+      bob/application.email = "bob@example.org"
+      bob/referee.email = "ada@example.org"
+    moment 3
+      ada/application.email = "ada@example.org"
+    bob/application.phone at 3 = "555-0199"
+    bob/application.phone at 5 = [deleted]
+    bob/nickname = [unset]
+    bob/referee.email at 4 = "ada@example.org"
+      copied from desk/badge.email at 2
+      copied from ada/application.email at 1
+    bob/referee.email = [unset]
+
+    """
+  with_store(() => { expect run(lines) == CommandResult { stdout } })
+}
+
 test "a script goes on after a refusal, and exits with 1" with scenarios {
   lines = """
     ann: begin

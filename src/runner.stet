@@ -29,7 +29,14 @@ fn perform(edit store: Store, command: Command) {
   match command {
     :step(session, step) => take_step(edit store, session, step)
     :get(lookup) => Console.print(views.get(store.engine.history, lookup))
+    :show(owner, at) => print_all(views.show(store.engine.history, owner, at))
+    :history(field) => print_all(views.versions(store.engine.history, field))
+    :trace(lookup) => print_all(views.origins(store.engine.history, lookup))
   }
+}
+
+fn print_all(lines: [Text]) {
+  for line in lines { Console.print(line) }
 }
 
 fn take_step(edit store: Store, session: Name, step: Step) {

@@ -15,7 +15,12 @@ pub type Step =
   | commit
   | abort
 
-pub type Command = step(session: Name, Step) | get(Lookup)
+pub type Command =
+  | step(session: Name, Step)
+  | get(Lookup)
+  | show(owner: Name?, at: Size?)
+  | history(Field)
+  | trace(Lookup)
 
 // No message repeats the line, since it may hold a value, and messages end up in logs.
 pub table Mistake | message: Str {
@@ -42,6 +47,12 @@ pub fn parse(bytes: [u8]) -> Command? {
   if not quoted.is_empty() { fail Mistake.unknown }
   match words {
     ["get", ..] => :get(lookup_in(words[1..]))
+    ["show"] => :show(none, none)
+    ["show", owner] => :show(name_in(owner), none)
+    ["show", "at", moment] => :show(none, moment_in(moment))
+    ["show", owner, "at", moment] => :show(name_in(owner), moment_in(moment))
+    ["history", field] => :history(field_in(field))
+    ["trace", ..] => :trace(lookup_in(words[1..]))
     else => fail Mistake.unknown
   }
 }
