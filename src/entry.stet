@@ -3,10 +3,11 @@
 import crc
 import json { Json }
 import ./history { Version }
+import ./receipt { Receipt }
 
 pub data Commit { moment: Size, versions: List<Version> }
 
-pub type Entry = commit(Commit)
+pub type Entry = commit(Commit) | erasure_begun(Receipt) | erasure_confirmed(Size)
 Entry is Json { is_saved = true }
 
 const checksum_size = 8

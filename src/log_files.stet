@@ -107,6 +107,18 @@ pub fn LogFiles.append(edit self, new_entry: Entry) -> Int {
   @last_file
 }
 
+// Replaces each of a file's entries with what `revise` returns. After a crash the file is the old
+// one or the new one, and when this returns the new one is durable.
+pub fn LogFiles.rewrite(edit self, file: Int, revise: fn(Entry) -> Entry) {
+  path = file_path(@folder, file)
+  entries = read_file(@folder, file, may_be_torn: false).entries
+  io.save(path, entries.map(found => entry.encode(revise(found))).join(""))
+  if file == @last_file { @tail = io.open_appender(path) }
+}
+
+// Fails if someone has put another file in the folder since it was opened.
+pub fn LogFiles.refuse_strays(self) { _ = count_files(@folder) }
+
 fn lock_folder(folder: Path) -> io.Lock {
   io.lock("{folder}/", lock_wait) catch io.Error { reason: :busy, .. } { fail Problem.in_use }
 }

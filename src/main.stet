@@ -2,6 +2,7 @@
 import cli
 import io
 import system
+import ./field { Name }
 import ./log_files { FileBytes, Problem }
 import ./runner { Outcome }
 import ./script
@@ -11,6 +12,7 @@ import ./store
 type Command =
   | init(store: cli.File, Init)              // make a new store in an empty folder
   | run(store: cli.File, script: cli.File?)  // run a script, or standard input
+  | erase(store: cli.File, person: Name)     // erase a person, and print the receipt
 
 data Init {
   file_bytes: FileBytes = 1_000_000,  // start a new log file after N bytes
@@ -49,6 +51,10 @@ fn perform(command: Command) -> Outcome {
       :done
     }
     :run(folder, file) => run_script(folder.path(), file?.path())
+    :erase(folder, person) => {
+      var opened = store.open(folder.path())
+      runner.run(edit opened, :erase(person))
+    }
   }
 }
 

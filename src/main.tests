@@ -1,6 +1,7 @@
 // These tests run the real main on a simulated machine.
 import server/scenarios {
-  CommandResult, check_all_or_nothing, check_concurrent, read_file, run_command, write_file,
+  CommandResult, check_all_or_nothing, check_concurrent, becomes_true, count_files_containing,
+  power_loss, read_file, run_command, start_command, write_file,
 }
 
 const intake = """
@@ -149,4 +150,88 @@ test "two runs at once act as if one ran after the other" with scenarios {
       second_input: intake,
     )
   )
+}
+
+const ada_receipt =
+  "receipt 1: erased ada: 4 versions (2 copies), 3 log entries, 3 files, 0 transactions stopped\n"
+
+fn files_with_ada() -> Int {
+  count_files_containing("ada@example.org") + count_files_containing("lovelace@example.org")
+}
+
+const every_moment = "show at 1\nshow at 2\nshow at 3\nshow at 4"
+
+// What a listing should look like once Ada is erased.
+fn blanked(listing: Str) -> Text {
+  listing.replace(`"ada@example.org"`, "[erased]").replace(`"lovelace@example.org"`, "[erased]")
+}
+
+test "an erasure blanks the person in every file and moment, and nothing else" with scenarios {
+  with_store(() => {
+    before = run(every_moment).stdout
+    untouched = read_file("db/000003.log")
+    expect files_with_ada() == 4
+
+    expect run_command("erase db ada") == CommandResult { stdout: ada_receipt }
+    expect files_with_ada() == 0
+    expect read_file("db/000003.log") == untouched
+
+    power_loss()
+    expect run(every_moment) == CommandResult { stdout: blanked(before) }
+    expect run("receipts") == CommandResult { stdout: ada_receipt }
+  })
+}
+
+test "a transaction that read the person can't commit, and the others can" with scenarios {
+  lines = """
+    ann: begin
+    ben: begin
+    ann: get desk/badge.email
+    ann: set desk/note "write to ada@example.org"
+    ben: copy bob/application.phone to desk/badge.phone
+    erase ada
+    ann: commit
+    ben: get desk/badge.email
+    ben: commit
+    """
+  stdout = """
+    ann: desk/badge.email = "ada@example.org"
+    ann: stopped by the erasure
+    receipt 1: erased ada: 4 versions (2 copies), 3 log entries, 3 files, 1 transaction stopped
+    ann: refused: an erasure stopped this transaction
+    ben: desk/badge.email = [erased]
+    ben: committed moment 5
+
+    """
+  with_store(() => {
+    expect run(lines) == CommandResult { exit_code: 1, stdout }
+    expect files_with_ada() == 0
+  })
+}
+
+test "a mistyped name gets no receipt, and a repeat gets the same one" with scenarios {
+  with_store(() => {
+    expect run_command("erase db adda") == CommandResult {
+      exit_code: 1,
+      stdout: "refused: the store holds no value of that person's\n",
+    }
+
+    expect run_command("erase db Ada").exit_code == 2
+    expect run_command("erase bd ada").exit_code == 3
+
+    expect run_command("erase db ada").stdout == ada_receipt
+    expect run_command("erase db ada")
+      == CommandResult { stdout: "nothing more to erase since {ada_receipt}" }
+  })
+}
+
+test "another run's erasure isn't confirmed while a transaction is open" with scenarios {
+  with_store(() => {
+    session = start_command("run db")
+    session.type_text("ann: begin\nann: get ada/application.email\n")
+    expect becomes_true(1s, () => session.stdout().contains("lovelace"))
+
+    expect run_command("erase db ada")
+      == CommandResult { exit_code: 3, stderr: "lethe: another run is using the store\n" }
+  })
 }

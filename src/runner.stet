@@ -32,6 +32,14 @@ fn perform(edit store: Store, command: Command) {
     :show(owner, at) => print_all(views.show(store.engine.history, owner, at))
     :history(field) => print_all(views.versions(store.engine.history, field))
     :trace(lookup) => print_all(views.origins(store.engine.history, lookup))
+    :erase(person) => match store.erase(person) {
+      :now(receipt, stopped) => {
+        for session in stopped { Console.print("{session}: stopped by the erasure") }
+        Console.print(receipt.summary())
+      }
+      :already(receipt) => Console.print("nothing more to erase since {receipt.summary()}")
+    }
+    :receipts => print_all(store.receipts.map(receipt => receipt.summary()))
   }
 }
 

@@ -21,6 +21,8 @@ pub type Command =
   | show(owner: Name?, at: Size?)
   | history(Field)
   | trace(Lookup)
+  | erase(person: Name)
+  | receipts
 
 // No message repeats the line, since it may hold a value, and messages end up in logs.
 pub table Mistake | message: Str {
@@ -53,6 +55,8 @@ pub fn parse(bytes: [u8]) -> Command? {
     ["show", owner, "at", moment] => :show(name_in(owner), moment_in(moment))
     ["history", field] => :history(field_in(field))
     ["trace", ..] => :trace(lookup_in(words[1..]))
+    ["erase", person] => :erase(name_in(person))
+    ["receipts"] => :receipts
     else => fail Mistake.unknown
   }
 }

@@ -12,6 +12,7 @@ pub table Refusal | message: Str {
   no_value        | "there's no value to copy"
   conflict        | "another commit changed the same field first"
   stopped         | "an erasure stopped this transaction"
+  nothing_held    | "the store holds no value of that person's"
 }
 
 // Where a value was found: in the history, or at a position in the transaction's own writes.
