@@ -22,6 +22,7 @@ pub type Problem =
   | stray(name: Text)
   | missing(file: Int)
   | damaged(file: Int, line: Int)
+  | miscounted
 
 pub Problem is Shown {
   fn text(self) -> LogLine {
@@ -32,6 +33,8 @@ pub Problem is Shown {
       :stray(name) => "{name} isn't one of the store's files, so move it out of the folder"
       :missing(file) => "{file_name(file)} is missing"
       :damaged(file, line) => "{file_name(file)} is damaged at line {line}"
+      :miscounted =>
+        "the blank markers don't match the receipts, as if an old file had been put back"
     }
   }
 }

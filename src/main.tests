@@ -1,7 +1,7 @@
 // These tests run the real main on a simulated machine.
 import server/scenarios {
   CommandResult, check_all_or_nothing, check_concurrent, becomes_true, count_files_containing,
-  power_loss, read_file, run_command, start_command, write_file,
+  power_loss, read_file, remove_file, run_command, start_command, write_file,
 }
 
 const intake = """
@@ -21,10 +21,10 @@ const intake = """
   ann: commit
   """
 
-// Runs a scene on a store that has the intake's four commits, each in a file of its own.
-fn with_store(scene: fn()) {
+// Runs a scene on a store that has the intake's four commits, by default each in a file of its own.
+fn with_store(file_bytes: Int = 1, scene: fn()) {
   scenarios.run(main, autostart: false, () => {
-    expect run_command("init db --file-bytes 1") == CommandResult {}
+    expect run_command("init db --file-bytes {file_bytes}") == CommandResult {}
     expect run(intake).exit_code == 0
     scene()
   })
@@ -134,7 +134,7 @@ const change = """
   """
 
 test "whatever fails, a commit is kept whole or not at all" with scenarios {
-  with_store(() => {
+  with_store(each(1, 1_000_000), () => {
     write_file("look", "get cy/application.email\nget bob/application.phone")
     check_all_or_nothing("run db", input: change, reads: ["run db look"])
   })
@@ -234,4 +234,93 @@ test "another run's erasure isn't confirmed while a transaction is open" with sc
     expect run_command("erase db ada")
       == CommandResult { exit_code: 3, stderr: "lethe: another run is using the store\n" }
   })
+}
+
+test "whatever fails, an erasure happens whole or not at all" with scenarios {
+  with_store(each(1, 1_000_000), () => {
+    write_file("look", "{every_moment}\nreceipts")
+    check_all_or_nothing("erase db ada", reads: ["run db look"])
+  })
+}
+
+test "whatever fails, a receipt means that no file holds the person" with scenarios {
+  with_store(() => {
+    before = run(every_moment).stdout
+    first_try = simulate(() => run_command("erase db ada"))
+    if first_try.stdout != "" {
+      expect first_try.stdout == ada_receipt and files_with_ada() == 0
+    }
+
+    expect run_command("erase db ada").stdout.trim_prefix("nothing more to erase since ")
+      == ada_receipt
+    expect files_with_ada() == 0
+    power_loss()
+    expect run("{every_moment}\nreceipts")
+      == CommandResult { stdout: blanked(before) + ada_receipt }
+  })
+}
+
+// The failure may leave Bob's or Cy's values in a half-written copy of a file, or in a torn entry.
+test "what a failed run leaves behind doesn't escape a later erasure" with scenarios {
+  with_store(each(1, 1_000_000), () => {
+    _ = simulate(() => run("{change}\nerase ada"))
+    expect run("{change}\nerase bob\nerase cy").exit_code == 0
+    expect count_files_containing("bob@example") + count_files_containing("cy@example") == 0
+  })
+}
+
+test "a killed erasure is finished before the next read" with scenarios {
+  with_store(() => {
+    // A kill after the first rewrite leaves the two older files as they were, and no confirmation.
+    first = read_file("db/000001.log") else panic("the intake wrote it")
+    second = read_file("db/000002.log") else panic("the intake wrote it")
+    expect run_command("erase db ada").exit_code == 0
+    write_file("db/000001.log", first)
+    write_file("db/000002.log", second)
+    remove_file("db/000006.log")
+
+    expect run("get ada/application.email at 1\nreceipts") == CommandResult {
+      stdout: "ada/application.email = [erased]\n{ada_receipt}",
+      stderr: "finished erasure 1, which had been cut short\n",
+    }
+
+    expect files_with_ada() == 0
+  })
+}
+
+test "a file that's put back after an erasure is never read out" with scenarios {
+  with_store(() => {
+    name = "db/00000{each(1, 2, 4)}.log"
+    backup = read_file(name) else panic("the intake wrote it")
+    expect run_command("erase db ada").exit_code == 0
+    write_file(name, backup)
+
+    result = run(every_moment)
+    expect result.exit_code == 3 and result.stdout == ""
+  })
+}
+
+test "a copy of a file that's made during a run holds up the receipt" with scenarios {
+  with_store(() => {
+    session = start_command("run db")
+    session.type_text("show at 0\n")
+    expect becomes_true(1s, () => session.stdout() == "moment 0\n")
+    write_file("db/backup", "ada@example.org")
+    session.type_text("erase ada\n")
+    expect session.wait_for_exit(1m) == 3 and session.stdout() == "moment 0\n"
+
+    remove_file("db/backup")
+    expect run("receipts").stdout == ada_receipt
+  })
+}
+
+test "an erasure and another run act as if one ran after the other" with scenarios {
+  with_store(
+    () => check_concurrent(
+      "erase db ada",
+      "run db",
+      busy: ["another run is using the store"],
+      second_input: intake,
+    )
+  )
 }

@@ -1,11 +1,13 @@
 // The storage engine: the versions and sessions in memory, kept in step with the log on disk.
 //
 // An erasure logs its receipt, rewrites each file that holds the values, and logs its confirmation.
+// If it's cut short in between, the next `open` finishes it, and the receipt still has the whole
+// count.
 import ./engine { Engine }
 import ./entry { Commit, Entry }
 import ./field { Name }
 import ./history { History, VersionId }
-import ./log_files { LogFiles, OutOfPlace }
+import ./log_files { LogFiles, OutOfPlace, Problem }
 import ./receipt { Receipt }
 import ./transaction { Refusal }
 
@@ -30,8 +32,20 @@ type Replay {
 pub fn open(folder: Path) -> Store {
   var replay = Replay { history: History.new() }
   log = log_files.open(folder, (file, found) => replay.apply(file, found))
-  Replay { history, commit_files, receipts, .. } = take replay
-  Store { engine: Engine.new(history), receipts, commit_files, log }
+  left_to_blank = replay.blank_the_rest()
+
+  Replay { history, commit_files, receipts, unconfirmed } = take replay
+  var store = Store { engine: Engine.new(history), receipts, commit_files, log }
+  if unconfirmed is some(receipt) {
+    moments = moments_of(store.engine.history, left_to_blank)
+    store.finish_erasure(receipt, files_of(store.commit_files, moments))
+    Log.line("finished erasure {receipt.number}, which had been cut short")
+  }
+
+  // This notices a file that was put back from before an erasure, with the values in it.
+  markers = store.engine.history.versions.count(version => version.content is :erased)
+  if markers != store.receipts.sum(receipt => receipt.versions) { fail Problem.miscounted }
+  store
 }
 
 fn Replay.apply(edit self, file: Int, found: Entry) {
@@ -51,6 +65,11 @@ fn Replay.apply(edit self, file: Int, found: Entry) {
       @receipts.push(receipt)
     }
   }
+}
+
+// Blanks, in memory, the versions that an unconfirmed erasure hadn't reached, and returns them.
+fn Replay.blank_the_rest(edit self) -> List<VersionId> {
+  if @unconfirmed is some(receipt) { @history.erase(receipt.person) } else { [] }
 }
 
 // Returns the new moment once it's durable, or none if the transaction wrote nothing.
