@@ -1,0 +1,175 @@
+// A slow, plain model of the store, which shares no code with it. It keeps a whole snapshot for
+// each moment, and where the store follows links between versions, each value here carries the set
+// of everyone whose field it has been in. Its methods return what the program should print.
+
+data Cell { text: Text, people: Set<Text> = Set() }
+
+fn Cell.is_value(self) -> Bool { @text.starts_with("\"") }
+
+data Write { field: Text, cell: Cell }
+
+data Work {
+  snapshot: Int,
+  writes: List<Write> = [],
+  people_touched: Set<Text> = Set(),
+  is_stopped: Bool = false,
+}
+
+pub type Model {
+  has_one_file: Bool,  // Otherwise each commit has its own.
+  snapshots: List<Map<Text, Cell>> = [Map()],
+  commits: List<List<Write>> = [],
+  sessions: Map<Text, Work> = Map(),
+  receipts: List<(Text, Text)> = [],
+}
+
+pub fn Model.new(has_one_file: Bool) -> Model { Model { has_one_file } }
+
+pub fn Model.now(self) -> Int { @commits.size }
+
+pub fn Model.is_in_transaction(self, session: Str) -> Bool { @sessions.has(session) }
+
+pub fn Model.holds(self, quoted: Str) -> Bool {
+  @commits.any(writes => writes.any(write => write.cell.text == quoted))
+}
+
+pub fn Model.begin(edit self, session: Str) { @sessions[session] = Work { snapshot: @now() } }
+
+pub fn Model.abort(edit self, session: Str) { @sessions.swap_remove(session) }
+
+pub data Refused { reason: Text }
+
+fn Model.work(self, session: Str) -> Work {
+  work = @sessions[session]
+  if work.is_stopped {
+    fail Refused { reason: "an erasure stopped this transaction" }
+  }
+
+  work
+}
+
+fn owner(field: Str) -> Text { field.cut('/').0 }
+
+fn Model.read(edit self, session: Str, field: Str, at: Int?) -> Cell {
+  work = @work(session)
+  if at is some(moment) and moment > work.snapshot {
+    fail Refused { reason: "that moment hasn't come yet" }
+  }
+
+  var cell = @snapshots[at else work.snapshot].get(field) else Cell { text: "[unset]" }
+  for write in work.writes {
+    if at is none and write.field == field { cell = write.cell }
+  }
+
+  if cell.is_value() { @sessions[session].people_touched.add_all(cell.people) }
+  cell
+}
+
+fn Model.write(edit self, session: Str, field: Str, take cell: Cell) {
+  _ = @work(session)
+  cell.people.add(owner(field))
+  @sessions[session].people_touched.add(owner(field))
+  @sessions[session].writes.push(Write { field, cell })
+}
+
+pub fn Model.get(edit self, session: Str, field: Str, at: Int?) -> Text {
+  "{session}: {field} = {@read(session, field, at).text}\n"
+}
+
+pub fn Model.set(edit self, session: Str, field: Str, text: Str) {
+  @write(session, field, Cell { text })
+}
+
+pub fn Model.copy_value(edit self, session: Str, from: Str, at: Int?, to: Str) {
+  cell = @read(session, from, at)
+  if not cell.is_value() { fail Refused { reason: "there's no value to copy" } }
+  @write(session, to, cell)
+}
+
+pub fn Model.commit(edit self, session: Str) -> Text {
+  work = @work(session) catch refused {
+    @abort(session)
+    fail refused
+  }
+
+  @abort(session)
+  for later in @commits[work.snapshot..] {
+    if later.any(theirs => work.writes.any(ours => ours.field == theirs.field)) {
+      fail Refused { reason: "another commit changed the same field first" }
+    }
+  }
+
+  if work.writes.is_empty() { return "{session}: committed, with nothing to write\n" }
+  var snapshot = @snapshots[@now()]
+  for write in work.writes { snapshot[write.field] = write.cell }
+  @snapshots.push(snapshot)
+  @commits.push(work.writes)
+  "{session}: committed moment {@now()}\n"
+}
+
+fn Cell.erase(edit self, person: Str) -> Bool {
+  is_theirs = @is_value() and @people.has(person)
+  if is_theirs { @text = "[erased]" }
+  is_theirs
+}
+
+fn counted(count: Int, one: Str, many: Str) -> Text {
+  "{count} {if count == 1 { one } else { many }}"
+}
+
+pub fn Model.erase(edit self, person: Str) -> Text {
+  for edit snapshot in @snapshots {
+    for _, edit cell in snapshot { _ = cell.erase(person) }
+  }
+
+  var versions = 0, copies = 0, entries = 0
+  for edit writes in @commits {
+    before = versions
+    for edit write in writes {
+      if not write.cell.erase(person) { continue }
+      versions += 1
+      if owner(write.field) != person { copies += 1 }
+    }
+
+    if versions > before { entries += 1 }
+  }
+
+  var printed = "", stopped = 0
+  for session in @sessions.keys().sorted() {
+    edit work = @sessions[session]
+    if work.is_stopped or not work.people_touched.has(person) { continue }
+    work.is_stopped = true
+    stopped += 1
+    printed += "{session}: stopped by the erasure\n"
+  }
+
+  if versions + stopped == 0 {
+    (_, earlier) = @receipts.last_where(((who, _)) => who == person)
+      else fail Refused { reason: "the store holds no value of that person's" }
+    return "nothing more to erase since {earlier}"
+  }
+
+  files = if @has_one_file { min(entries, 1) } else { entries }
+  receipt = "receipt {@receipts.size + 1}: erased {person}: "
+    + "{counted(versions, "version", "versions")} ({counted(copies, "copy", "copies")}), "
+    + "{counted(entries, "log entry", "log entries")}, {counted(files, "file", "files")}, "
+    + "{counted(stopped, "transaction", "transactions")} stopped\n"
+  @receipts.push((person, receipt))
+  printed + receipt
+}
+
+pub fn Model.show(self, moment: Int) -> Text {
+  var printed = "moment {moment}\n"
+  for field in @snapshots[moment].keys().sorted() {
+    text = @snapshots[moment][field].text
+    if text != "[deleted]" { printed += "  {field} = {text}\n" }
+  }
+
+  printed
+}
+
+pub fn Model.end_run(edit self) -> Text {
+  sessions = @sessions.keys().sorted()
+  @sessions.clear()
+  sessions.map(session => "{session}: aborted, since the script ended\n").join("")
+}
