@@ -20,6 +20,12 @@ pub type Engine { pub readonly history: History, sessions: Map<Name, Session> = 
       }
     }
   }
+  // Only ending a stopped transaction frees its session.
+  claim every method except [commit, abort] {
+    every name, session in old @sessions {
+      if session is :stopped { @sessions.get(name) is some(:stopped) }
+    }
+  }
 
 pub fn Engine.new(take history: History) -> Engine { Engine { history } }
 

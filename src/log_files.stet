@@ -113,6 +113,8 @@ pub fn LogFiles.append(edit self, new_entry: Entry) -> Int {
 // Replaces each of a file's entries with what `revise` returns. After a crash the file is the old
 // one or the new one, and when this returns the new one is durable.
 pub fn LogFiles.rewrite(edit self, file: Int, revise: fn(Entry) -> Entry) {
+  claim if succeeds { io.save returned _ }
+
   path = file_path(@folder, file)
   entries = read_file(@folder, file, may_be_torn: false).entries
   io.save(path, entries.map(found => entry.encode(revise(found))).join(""))

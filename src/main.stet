@@ -2,11 +2,16 @@
 import cli
 import io
 import system
+import ./engine { Engine }
 import ./field { Name }
 import ./log_files { FileBytes, Problem }
 import ./runner { Outcome }
 import ./script
-import ./store
+import ./store { Store }
+
+// Nothing is committed or erased in memory alone.
+claim never uses Engine.commit except [Store.commit]
+claim never uses Engine.erase except [Store.erase]
 
 // Keeps every version of people's fields, and can erase one person from all of them.
 type Command =

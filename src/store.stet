@@ -85,6 +85,7 @@ pub fn Store.commit(edit self, session: Name) -> Size? {
 // mistyped name gets no receipt, and a repeated request gets the same one.
 pub fn Store.erase(edit self, person: Name) -> Erased {
   claim before LogFiles.rewrite(_, _, _) { LogFiles.append returned _ }
+  claim if succeeds and result is :now(_, _) { Store.finish_erasure returned _ }
 
   erasure = @engine.erase(person)
   if erasure.blanked.is_empty() and erasure.stopped.is_empty() {
@@ -111,6 +112,8 @@ pub fn Store.erase(edit self, person: Name) -> Erased {
 
 // Brings these files in line with the history, which has its markers already.
 fn Store.finish_erasure(edit self, take receipt: Receipt, files: [Int]) {
+  claim if succeeds { LogFiles.append returned _ }
+
   // The confirmation is logged only when every one of the files has been rewritten.
   claim before LogFiles.append(_, _) {
     every due in files {
