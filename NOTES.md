@@ -24,3 +24,22 @@ SPEC.md is a short brief, so these were decided here.
 4. An erasure that was cut short is finished before anyone reads the store again.
 5. The receipt counts exactly what was removed, however often the erasure was cut short.
 6. A confirmed commit is never lost, and no commit is ever half kept.
+
+## Other rules
+- A refused line is reported, and the script goes on. A mistake in a line ends the script, and drops its
+  open transactions. Messages about mistakes never repeat the line.
+- A transaction can read earlier moments, but none after the one at which it began. Only a value can be
+  copied, and not a marker.
+- A field that's written twice in one transaction keeps both versions, and reads find the second.
+- An erasure, and a commit that wrote nothing, make no new moment.
+- A stopped session is refused until it commits or aborts. Reading a marker doesn't get it stopped, and
+  deleting one of the person's fields does.
+- Erasing someone of whom nothing is held is refused, since the name may be mistyped. If they were
+  erased before, their latest receipt is printed again.
+- A receipt's versions include its copies, which are those in other owners' fields. Its log entries are
+  the commits that held them. Values that were never committed aren't counted.
+- A run waits up to 10 seconds for another to finish with the store.
+- A store's files are private to their user. Any other file in its folder could be a copy, so the store
+  won't open, or confirm an erasure, until it's moved out.
+- A damaged store is refused and not repaired. But a bad last entry looks like a crash, so it's dropped,
+  with a message. The loss of whole entries or files from the very end of the log may not be noticed.
