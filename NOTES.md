@@ -39,6 +39,7 @@ SPEC.md is a short brief, so these were decided here.
 - A receipt's versions include its copies, which are those in other owners' fields. Its log entries are
   the commits that held them. Values that were never committed aren't counted.
 - A run waits up to 10 seconds for another to finish with the store.
+- Every run saves a new copy of the last log file, so even reading needs that much room on the disk.
 - A store's files are private to their user. Any other file in its folder could be a copy, so the store
   won't open, or confirm an erasure, until it's moved out.
 - A damaged store is refused and not repaired. But a bad last entry looks like a crash, so it's dropped,

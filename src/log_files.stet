@@ -72,27 +72,28 @@ pub fn open(folder: Path, replay: fn(Int, Entry) fails OutOfPlace) -> LogFiles {
   io.sync(folder)
 
   file_count = count_files(folder)
-  var whole_size: Size = 0
   for file in 1..=file_count {
-    contents = read_file(folder, file, may_be_torn: file == file_count)
+    bytes = io.read(file_path(folder, file))
+    contents = decode_file(file, bytes, may_be_torn: file == file_count)
     for index, each_entry in contents.entries {
       replay(file, each_entry) catch _ { fail Problem.damaged(file, index + 1) }
     }
 
-    whole_size = contents.whole_size
+    if file == file_count { renew_last_file(folder, file, bytes, contents.whole_size) }
   }
 
-  // The same goes for a torn entry. And a whole one mustn't be shown until it's known to be
-  // durable.
   last_file = max(file_count, 1)
-  var tail = io.open_appender(file_path(folder, last_file))
-  if tail.size > whole_size {
-    Log.line("dropped an unfinished entry from the end of {file_name(last_file)}")
-    tail.cut_to(whole_size)
-  }
-
-  tail.sync()
+  tail = io.open_appender(file_path(folder, last_file))
   LogFiles { folder, settings, last_file, tail, lock }
+}
+
+// Saves a new copy of the file without its torn end, which may hold values too. A cut and a sync
+// wouldn't do: an entry whose sync once failed reads back whole, and no later sync saves it.
+fn renew_last_file(folder: Path, file: Int, bytes: [u8], whole_size: Size) {
+  io.save(file_path(folder, file), bytes[..whole_size])
+  if whole_size < bytes.size {
+    Log.line("dropped an unfinished entry from the end of {file_name(file)}")
+  }
 }
 
 // Returns the number of the entry's file, once the entry is durable.
@@ -116,7 +117,7 @@ pub fn LogFiles.rewrite(edit self, file: Int, revise: fn(Entry) -> Entry) {
   claim if succeeds { io.save returned _ }
 
   path = file_path(@folder, file)
-  entries = read_file(@folder, file, may_be_torn: false).entries
+  entries = decode_file(file, io.read(path), may_be_torn: false).entries
   io.save(path, entries.map(found => entry.encode(revise(found))).join(""))
   if file == @last_file { @tail = io.open_appender(path) }
 }
@@ -151,8 +152,7 @@ fn count_files(folder: Path) -> Int {
   files.size
 }
 
-fn read_file(folder: Path, file: Int, may_be_torn: Bool) -> entry.Contents {
-  bytes = io.read(file_path(folder, file))
+fn decode_file(file: Int, bytes: [u8], may_be_torn: Bool) -> entry.Contents {
   contents = entry.decode(bytes) catch bad { fail Problem.damaged(file, bad.number) }
   if contents.whole_size < bytes.size and not may_be_torn {
     fail Problem.damaged(file, contents.entries.size + 1)

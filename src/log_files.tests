@@ -36,6 +36,19 @@ test "a torn end is cut off, with the value that it held" {
   expect Fs.files["db/000003.log"] == whole
 }
 
+test "an entry whose sync failed, and that wasn't taken back, is durable once it's replayed" {
+  fill()
+  file = io.open_to_write("db/000003.log")
+  file.add(entry.encode(commit_at(6)))
+  Fs.failing_syncs = 1
+  expect file.sync() fails io.Error { .. }
+  _ = take file
+
+  expect replayed().size == 6
+  Disk.restart(each(0..10))
+  expect replayed().size == 6
+}
+
 test "a torn end in an earlier file is damage" {
   fill()
   _ = Fs.files["db/000002.log"].pop()
