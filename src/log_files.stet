@@ -113,12 +113,18 @@ pub fn LogFiles.append(edit self, new_entry: Entry) -> Int {
 
 // Replaces each of a file's entries with what `revise` returns. After a crash the file is the old
 // one or the new one, and when this returns the new one is durable.
-pub fn LogFiles.rewrite(edit self, file: Int, revise: fn(Entry) -> Entry) {
+pub fn LogFiles.rewrite(edit self, file: Int, revise: fn(Entry) -> Entry fails OutOfPlace) {
   claim if succeeds { io.save returned _ }
 
   path = file_path(@folder, file)
   entries = decode_file(file, io.read(path), may_be_torn: false).entries
-  io.save(path, entries.map(found => entry.encode(revise(found))).join(""))
+  var lines = ""
+  for index, found in entries {
+    revised = revise(found) catch _ { fail Problem.damaged(file, index + 1) }
+    lines += entry.encode(revised)
+  }
+
+  io.save(path, lines)
   if file == @last_file { @tail = io.open_appender(path) }
 }
 

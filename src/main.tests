@@ -3,6 +3,7 @@ import server/scenarios {
   CommandResult, check_all_or_nothing, check_concurrent, becomes_true, count_files_containing,
   power_loss, read_file, remove_file, run_command, start_command, write_file,
 }
+import ./entry { Commit }
 
 const intake = """
   ann: begin
@@ -311,6 +312,23 @@ test "a copy of a file that's made during a run holds up the receipt" with scena
 
     remove_file("db/backup")
     expect run("receipts").stdout == ada_receipt
+  })
+}
+
+test "a file that's replaced during a run is damage, and gets no receipt" with scenarios {
+  with_store(() => {
+    session = start_command("run db")
+    session.type_text("show at 0\n")
+    expect becomes_true(1s, () => session.stdout() == "moment 0\n")
+    write_file("db/000002.log", entry.encode(:commit(Commit {
+      moment: each(0, 3, 23),
+      versions: [],
+    })))
+
+    session.type_text("erase ada\n")
+
+    expect session.wait_for_exit(1m) == 3 and session.stdout() == "moment 0\n"
+    expect session.stderr() == "lethe: \"000002.log\" is damaged at line 1\n"
   })
 }
 

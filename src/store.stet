@@ -124,7 +124,11 @@ fn Store.finish_erasure(edit self, take receipt: Receipt, files: [Int]) {
   // Newest first, so that no copy on disk ever outlives its original. A history refuses those.
   for file in reverse files {
     @log.rewrite(file, found => {
-      if found is :commit(commit) { commit_entry(@engine.history, commit.moment) } else { found }
+      :commit(commit) = found else return found
+
+      // Someone may have replaced the file since it was replayed.
+      if @commit_files.get(commit.moment - 1) != file { fail OutOfPlace {} }
+      commit_entry(@engine.history, commit.moment)
     })
   }
 
