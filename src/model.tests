@@ -16,21 +16,20 @@ data Work {
 }
 
 pub type Model {
-  has_one_file: Bool,  // Otherwise each commit has its own.
   snapshots: List<Map<Text, Cell>> = [Map()],
   commits: List<List<Write>> = [],
   sessions: Map<Text, Work> = Map(),
   receipts: List<(Text, Text)> = [],
 }
 
-pub fn Model.new(has_one_file: Bool) -> Model { Model { has_one_file } }
+pub fn Model.new() -> Model { Model {} }
 
 pub fn Model.now(self) -> Int { @commits.size }
 
 pub fn Model.is_in_transaction(self, session: Str) -> Bool { @sessions.has(session) }
 
-pub fn Model.holds(self, quoted: Str) -> Bool {
-  @commits.any(writes => writes.any(write => write.cell.text == quoted))
+pub fn Model.versions_holding(self, quoted: Str) -> Int {
+  @commits.sum(writes => writes.count(write => write.cell.text == quoted))
 }
 
 pub fn Model.begin(edit self, session: Str) { @sessions[session] = Work { snapshot: @now() } }
@@ -117,13 +116,14 @@ fn counted(count: Int, one: Str, many: Str) -> Text {
   "{count} {if count == 1 { one } else { many }}"
 }
 
-pub fn Model.erase(edit self, person: Str) -> Text {
+// The model has no files, so it's told which one holds each commit.
+pub fn Model.erase(edit self, person: Str, commit_files: [Int]) -> Text {
   for edit snapshot in @snapshots {
     for _, edit cell in snapshot { _ = cell.erase(person) }
   }
 
-  var versions = 0, copies = 0, entries = 0
-  for edit writes in @commits {
+  var versions = 0, copies = 0, entries = 0, files = Set<Int>()
+  for index, edit writes in @commits {
     before = versions
     for edit write in writes {
       if not write.cell.erase(person) { continue }
@@ -131,7 +131,10 @@ pub fn Model.erase(edit self, person: Str) -> Text {
       if owner(write.field) != person { copies += 1 }
     }
 
-    if versions > before { entries += 1 }
+    if versions > before {
+      entries += 1
+      files.add(commit_files[index])
+    }
   }
 
   var printed = "", stopped = 0
@@ -149,10 +152,9 @@ pub fn Model.erase(edit self, person: Str) -> Text {
     return "nothing more to erase since {earlier}"
   }
 
-  files = if @has_one_file { min(entries, 1) } else { entries }
   receipt = "receipt {@receipts.size + 1}: erased {person}: "
     + "{counted(versions, "version", "versions")} ({counted(copies, "copy", "copies")}), "
-    + "{counted(entries, "log entry", "log entries")}, {counted(files, "file", "files")}, "
+    + "{counted(entries, "log entry", "log entries")}, {counted(files.size, "file", "files")}, "
     + "{counted(stopped, "transaction", "transactions")} stopped\n"
   @receipts.push((person, receipt))
   printed + receipt

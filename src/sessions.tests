@@ -1,6 +1,7 @@
 // Runs the real main on random scripts of interleaved sessions, and compares it with the model.
 import random
-import server/scenarios { count_files_containing, run_command }
+import server/scenarios { HostProcess, becomes_true, count_files_containing, start_command }
+import ./disk { Layout }
 import ./main as lethe
 import ./model { Model }
 
@@ -12,8 +13,8 @@ type Author {
   rng: random.Rng,
   model: Model,
   values: List<Text> = [],  // No value is typed twice, so each can be looked for in the files.
-  script: Text = "",
-  expected: Text = "",
+  script: Text = "",        // The lines that the program hasn't been sent yet.
+  expected: Text = "",      // All that this run should print.
 }
 
 fn Author.pick(edit self, choices: [Text]) -> Text { choices[@rng.below(choices.size)] }
@@ -59,13 +60,40 @@ fn Author.add_step(edit self, session: Str) {
   }
 }
 
-fn Author.write_run(edit self) {
-  (@script, @expected) = ("", "")
+// Sends the new lines, and waits for their answers.
+fn Author.send(edit self, program: HostProcess) {
+  program.type_text(replace(edit @script, ""))
+  _ = becomes_true(1s, () => program.stdout().size >= @expected.size)
+  expect program.stdout() == @expected
+}
+
+// It counts each value, since a copy may have to go while its original stays.
+fn Author.check_files(self) {
+  log = disk.log_texts().join("")
+  for value in @values {
+    held = @model.versions_holding(value)
+    expect log.count(value) == held
+
+    // This also looks in files outside the log, and in what a power cut would bring back.
+    expect (count_files_containing(value) > 0) == (held > 0)
+  }
+}
+
+// The files are searched as soon as the receipt is out, before a later line or run could tidy them.
+fn Author.erase(edit self, program: HostProcess, person: Str) {
+  @send(program)
+  @script += "erase {person}\n"
+  @expected += @model.erase(person, disk.commit_files()) catch e { "refused: {e.reason}\n" }
+  @send(program)
+  @check_files()
+}
+
+fn Author.play_run(edit self) {
+  program = start_command("run db")
+  @expected = ""
   for _ in 0..100 {
     if @rng.below(25) == 0 {
-      person = @pick(people)
-      @script += "erase {person}\n"
-      @expected += @model.erase(person) catch e { "refused: {e.reason}\n" }
+      @erase(program, @pick(people))
     } else {
       session = @pick(session_names)
       @add_step(session) catch e { @expected += "{session}: refused: {e.reason}\n" }
@@ -77,26 +105,23 @@ fn Author.write_run(edit self) {
     @expected += @model.show(moment)
   }
 
+  @send(program)
+  program.close_input()
   @expected += @model.end_run()
+  is_clean = not @expected.contains("refused: ") and not @expected.contains(": aborted")
+  expect program.wait_for_exit(1s) == if is_clean { 0 } else { 1 }
+  expect program.stdout() == @expected and program.stderr() == ""
+  @check_files()
 }
 
 test "random sessions print what the model does, and the files hold only its values" (
   seed: u32,
-  has_one_file: Bool,
+  layout: Layout,
 ) with scenarios {
   set_time_limit(120s)
   scenarios.run(lethe.main, autostart: false, () => {
-    expect run_command("init db --file-bytes {if has_one_file { 1_000_000 } else { 1 }}").exit_code
-      == 0
-    var author = Author { rng: random.new(seed), model: Model.new(has_one_file) }
-    for _ in 0..3 {
-      author.write_run()
-      result = run_command("run db", input: author.script)
-      expect result.stdout == author.expected and result.stderr == ""
-    }
-
-    for value in author.values {
-      expect (count_files_containing(value) > 0) == author.model.holds(value)
-    }
+    disk.create_store(layout)
+    var author = Author { rng: random.new(seed), model: Model.new() }
+    for _ in 0..3 { author.play_run() }
   })
 }

@@ -1,0 +1,27 @@
+// Looks at the files of a scene's store, db, as plain text and without the store's own code.
+import server/scenarios { CommandResult, read_file, run_command }
+
+// How a log is cut into files.
+pub table Layout | file_bytes: Int {
+  one_entry_each | 1
+  several_each   | 500
+  one_file       | 1_000_000
+}
+
+pub fn create_store(layout: Layout) {
+  expect run_command("init db --file-bytes {layout.file_bytes}") == CommandResult {}
+}
+
+// Returns the text of each log file, oldest first.
+pub fn log_texts() -> List<Text> {
+  var texts = List<Text>()
+  while read_file("db/{(texts.size + 1).zero_pad(6)}.log") is some(text) { texts.push(text) }
+  texts
+}
+
+// Returns the number of the file that holds each commit, oldest first.
+pub fn commit_files() -> List<Int> {
+  var files = List<Int>()
+  for index, text in log_texts() { files.grow_by(text.count("\t\{\"commit\":"), index + 1) }
+  files
+}
