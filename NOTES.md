@@ -31,6 +31,7 @@ SPEC.md is a short brief, so these were decided here.
 - A transaction can read earlier moments, but none after the one at which it began. Only a value can be
   copied, and not a marker.
 - A field that's written twice in one transaction keeps both versions, and reads find the second.
+- A snapshot is listed in order of owner and then name, without its deleted fields.
 - An erasure, and a commit that wrote nothing, make no new moment.
 - A stopped session is refused until it commits or aborts. Reading a marker doesn't get it stopped, and
   deleting one of the person's fields does.

@@ -1,8 +1,14 @@
 // A slow, plain model of the store, which shares no code with it. It keeps a whole snapshot for
-// each moment, and where the store follows links between versions, each value here carries the set
-// of everyone whose field it has been in. Its methods return what the program should print.
+// each moment, and where the store follows links between versions, each value here carries a list
+// of the fields that it has been in. Its methods return what the program should print.
 
-data Cell { text: Text, people: Set<Text> = Set() }
+// A field that a value was written to. It has no moment until it's committed.
+data Stop { field: Text, moment: Int? = none }
+
+// `route` has every field that the value has been in, ending with the one that it's in now.
+data Cell { text: Text, route: List<Stop> = [] }
+
+fn Cell.people(self) -> Set<Text> { Set.of(@route.map(stop => owner(stop.field))) }
 
 fn Cell.is_value(self) -> Bool { @text.starts_with("\"") }
 
@@ -32,14 +38,19 @@ pub fn Model.versions_holding(self, quoted: Str) -> Int {
   @commits.sum(writes => writes.count(write => write.cell.text == quoted))
 }
 
-pub fn Model.begin(edit self, session: Str) { @sessions[session] = Work { snapshot: @now() } }
+pub fn Model.begin(edit self, session: Str) {
+  if @sessions.has(session) { fail Refused { reason: "a transaction is already open" } }
+  @sessions[session] = Work { snapshot: @now() }
+}
 
-pub fn Model.abort(edit self, session: Str) { @sessions.swap_remove(session) }
+pub fn Model.abort(edit self, session: Str) {
+  _ = @sessions.swap_remove(session) else fail Refused { reason: "no transaction is open" }
+}
 
 pub data Refused { reason: Text }
 
 fn Model.work(self, session: Str) -> Work {
-  work = @sessions[session]
+  work = @sessions.get(session) else fail Refused { reason: "no transaction is open" }
   if work.is_stopped {
     fail Refused { reason: "an erasure stopped this transaction" }
   }
@@ -60,13 +71,13 @@ fn Model.read(edit self, session: Str, field: Str, at: Int?) -> Cell {
     if at is none and write.field == field { cell = write.cell }
   }
 
-  if cell.is_value() { @sessions[session].people_touched.add_all(cell.people) }
+  if cell.is_value() { @sessions[session].people_touched.add_all(cell.people()) }
   cell
 }
 
 fn Model.write(edit self, session: Str, field: Str, take cell: Cell) {
   _ = @work(session)
-  cell.people.add(owner(field))
+  cell.route.push(Stop { field })
   @sessions[session].people_touched.add(owner(field))
   @sessions[session].writes.push(Write { field, cell })
 }
@@ -86,7 +97,7 @@ pub fn Model.copy_value(edit self, session: Str, from: Str, at: Int?, to: Str) {
 }
 
 pub fn Model.commit(edit self, session: Str) -> Text {
-  work = @work(session) catch refused {
+  var work = @work(session) catch refused {
     @abort(session)
     fail refused
   }
@@ -100,14 +111,18 @@ pub fn Model.commit(edit self, session: Str) -> Text {
 
   if work.writes.is_empty() { return "{session}: committed, with nothing to write\n" }
   var snapshot = @snapshots[@now()]
-  for write in work.writes { snapshot[write.field] = write.cell }
+  for edit write in work.writes {
+    for edit stop in write.cell.route { stop.moment = stop.moment else (@now() + 1) }
+    snapshot[write.field] = write.cell
+  }
+
   @snapshots.push(snapshot)
   @commits.push(work.writes)
   "{session}: committed moment {@now()}\n"
 }
 
 fn Cell.erase(edit self, person: Str) -> Bool {
-  is_theirs = @is_value() and @people.has(person)
+  is_theirs = @is_value() and @people().has(person)
   if is_theirs { @text = "[erased]" }
   is_theirs
 }
@@ -160,15 +175,48 @@ pub fn Model.erase(edit self, person: Str, commit_files: [Int]) -> Text {
   printed + receipt
 }
 
-pub fn Model.show(self, moment: Int) -> Text {
-  var printed = "moment {moment}\n"
-  for field in @snapshots[moment].keys().sorted() {
-    text = @snapshots[moment][field].text
+fn Model.snapshot(self, at: Int?) -> Map<Text, Cell> {
+  @snapshots.get(at else @now()) else fail Refused { reason: "that moment hasn't come yet" }
+}
+
+pub fn Model.get_committed(self, field: Str, at: Int?) -> Text {
+  "{field} = {@snapshot(at).get(field)?.text else "[unset]"}\n"
+}
+
+pub fn Model.show(self, person: Str?, at: Int?) -> Text {
+  snapshot = @snapshot(at)
+  var printed = "moment {at else @now()}\n"
+  for field in snapshot.keys().sorted_by(field => (owner(field), field[..])) {
+    if person is some(name) and not field.starts_with("{name}/") { continue }
+    text = snapshot[field].text
     if text != "[deleted]" { printed += "  {field} = {text}\n" }
   }
 
   printed
 }
+
+pub fn Model.history(self, field: Str) -> Text {
+  var printed = ""
+  for index, writes in @commits {
+    for write in writes {
+      if write.field == field { printed += "{field} at {index + 1} = {write.cell.text}\n" }
+    }
+  }
+
+  if printed.is_empty() { "{field} = [unset]\n" } else { printed }
+}
+
+pub fn Model.origins(self, field: Str, at: Int?) -> Text {
+  snapshot = @snapshot(at)
+  cell = snapshot.get(field) else return "{field} = [unset]\n"
+  stops = cell.route.reversed().map(stop => {
+    "{stop.field} at {stop.moment else panic("a snapshot has only what's committed")}"
+  })
+
+  "{stops[0]} = {cell.text}\n" + stops[1..].map(stop => "  copied from {stop}\n").join("")
+}
+
+pub fn Model.list_receipts(self) -> Text { @receipts.map(((_, receipt)) => receipt).join("") }
 
 pub fn Model.end_run(edit self) -> Text {
   sessions = @sessions.keys().sorted()

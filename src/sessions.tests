@@ -6,7 +6,10 @@ import ./main as lethe
 import ./model { Model }
 
 const session_names: List<Text> = ["ann", "ben", "cat"]
-const people: List<Text> = ["ada", "bob", "cy", "desk"]
+
+// Some begin alike, and `ada-2/a` sorts before `ada/a` as text, though `ada` comes before `ada-2`.
+const people: List<Text> = ["ada", "ada-2", "adam", "desk"]
+const field_names: List<Text> = ["a", "a.b", "ada"]
 
 // Writes a script, and what the model says that it should print.
 type Author {
@@ -19,13 +22,24 @@ type Author {
 
 fn Author.pick(edit self, choices: [Text]) -> Text { choices[@rng.below(choices.size)] }
 
-fn Author.field(edit self) -> Text { "{@pick(people)}/{@rng.below(3)}" }
+fn Author.field(edit self) -> Text { "{@pick(people)}/{@pick(field_names)}" }
+
+// It may be one that hasn't come yet.
+fn Author.moment(edit self) -> Int? {
+  if @rng.below(3) == 0 { @rng.below(@model.now() + 2) } else { none }
+}
+
+fn at_text(at: Int?) -> Text {
+  if at is some(moment) { " at {moment}" } else { "" }
+}
 
 fn Author.add_step(edit self, session: Str) {
-  (field, other) = (@field(), @field())
-  at: Int? = if @rng.below(3) == 0 { @rng.below(@model.now() + 1) } else { none }
-  lookup = if at is some(moment) { "{field} at {moment}" } else { field }
-  if not @model.is_in_transaction(session) {
+  (field, other, at) = (@field(), @field(), @moment())
+  lookup = field + at_text(at)
+
+  // Now and then a session begins twice, or forgets to.
+  is_careless = @rng.below(30) == 0
+  if @model.is_in_transaction(session) == is_careless {
     @script += "{session}: begin\n"
     @model.begin(session)
   }
@@ -60,6 +74,51 @@ fn Author.add_step(edit self, session: Str) {
   }
 }
 
+fn Author.add_view(edit self) {
+  (person, field, at) = (@pick(people), @field(), @moment())
+  match @rng.below(8) {
+    0 => {
+      @script += "get {field}{at_text(at)}\n"
+      @expected += @model.get_committed(field, at)
+    }
+    1..=2 => {
+      @script += "show {person}{at_text(at)}\n"
+      @expected += @model.show(person, at)
+    }
+    3 => {
+      @script += "history {field}\n"
+      @expected += @model.history(field)
+    }
+    4 => {
+      @script += "receipts\n"
+      @expected += @model.list_receipts()
+    }
+    else => {
+      @script += "trace {field}{at_text(at)}\n"
+      @expected += @model.origins(field, at)
+    }
+  }
+}
+
+// Reads every moment, every version and every receipt.
+fn Author.add_survey(edit self) {
+  for moment in 0..=@model.now() {
+    @script += "show at {moment}\n"
+    @expected += @model.show(none, moment)
+  }
+
+  for person in people {
+    for name in field_names {
+      field = "{person}/{name}"
+      @script += "history {field}\ntrace {field}\n"
+      @expected += @model.history(field) + @model.origins(field, none)
+    }
+  }
+
+  @script += "receipts\n"
+  @expected += @model.list_receipts()
+}
+
 // Sends the new lines, and waits for their answers.
 fn Author.send(edit self, program: HostProcess) {
   program.type_text(replace(edit @script, ""))
@@ -91,20 +150,18 @@ fn Author.erase(edit self, program: HostProcess, person: Str) {
 fn Author.play_run(edit self) {
   program = start_command("run db")
   @expected = ""
-  for _ in 0..100 {
-    if @rng.below(25) == 0 {
-      @erase(program, @pick(people))
-    } else {
-      session = @pick(session_names)
-      @add_step(session) catch e { @expected += "{session}: refused: {e.reason}\n" }
+  for _ in 0..120 {
+    match @rng.below(30) {
+      0 => @erase(program, @pick(people))
+      1..=5 => @add_view() catch e { @expected += "refused: {e.reason}\n" }
+      else => {
+        session = @pick(session_names)
+        @add_step(session) catch e { @expected += "{session}: refused: {e.reason}\n" }
+      }
     }
   }
 
-  for moment in 0..=@model.now() {
-    @script += "show at {moment}\n"
-    @expected += @model.show(moment)
-  }
-
+  @add_survey()
   @send(program)
   program.close_input()
   @expected += @model.end_run()
