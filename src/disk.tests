@@ -4,7 +4,8 @@ import server/scenarios { CommandResult, read_file, run_command }
 // How a log is cut into files.
 pub table Layout | file_bytes: Int {
   one_entry_each | 1
-  several_each   | 500
+  about_two_each | 250
+  several_each   | 420
   one_file       | 1_000_000
 }
 

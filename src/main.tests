@@ -3,6 +3,7 @@ import server/scenarios {
   CommandResult, check_all_or_nothing, check_concurrent, becomes_true, count_files_containing,
   power_loss, read_file, remove_file, run_command, start_command, write_file,
 }
+import ./disk { Layout }
 import ./entry { Commit }
 
 const intake = """
@@ -23,15 +24,27 @@ const intake = """
   """
 
 // Runs a scene on a store that has the intake's four commits, by default each in a file of its own.
-fn with_store(file_bytes: Int = 1, scene: fn()) {
+fn with_store(layout: Layout = :one_entry_each, scene: fn()) {
   scenarios.run(main, autostart: false, () => {
-    expect run_command("init db --file-bytes {file_bytes}") == CommandResult {}
+    disk.create_store(layout)
     expect run(intake).exit_code == 0
     scene()
   })
 }
 
 fn run(lines: Str) -> CommandResult { run_command("run db", input: lines) }
+
+test "each layout puts the intake in other files" with scenarios {
+  layout = each(Layout.all)
+  with_store(layout, () => {
+    expect disk.commit_files() == match layout {
+      :one_entry_each => [1, 2, 3, 4]
+      :about_two_each => [1, 1, 2, 2]
+      :several_each => [1, 1, 1, 2]
+      :one_file => [1, 1, 1, 1]
+    }
+  })
+}
 
 test "a later run reads every moment" with scenarios {
   with_store(() => {
@@ -135,7 +148,7 @@ const change = """
   """
 
 test "whatever fails, a commit is kept whole or not at all" with scenarios {
-  with_store(each(1, 1_000_000), () => {
+  with_store(each(Layout.all), () => {
     write_file("look", "get cy/application.email\nget bob/application.phone")
     check_all_or_nothing("run db", input: change, reads: ["run db look"])
   })
@@ -238,7 +251,7 @@ test "another run's erasure isn't confirmed while a transaction is open" with sc
 }
 
 test "whatever fails, an erasure happens whole or not at all" with scenarios {
-  with_store(each(1, 1_000_000), () => {
+  with_store(each(Layout.all), () => {
     write_file("look", "{every_moment}\nreceipts")
     check_all_or_nothing("erase db ada", reads: ["run db look"])
   })
@@ -263,7 +276,7 @@ test "whatever fails, a receipt means that no file holds the person" with scenar
 
 // The failure may leave Bob's or Cy's values in a half-written copy of a file, or in a torn entry.
 test "what a failed run leaves behind doesn't escape a later erasure" with scenarios {
-  with_store(each(1, 1_000_000), () => {
+  with_store(each(Layout.all), () => {
     _ = simulate(() => run("{change}\nerase ada"))
     expect run("{change}\nerase bob\nerase cy").exit_code == 0
     expect count_files_containing("bob@example") + count_files_containing("cy@example") == 0

@@ -12,7 +12,7 @@ const people: List<Text> = ["ada", "ada-2", "adam", "desk"]
 const field_names: List<Text> = ["a", "a.b", "ada"]
 
 // Writes a script, and what the model says that it should print.
-type Author {
+pub type Author {
   rng: random.Rng,
   model: Model,
   values: List<Text> = [],  // No value is typed twice, so each can be looked for in the files.
@@ -20,9 +20,19 @@ type Author {
   expected: Text = "",      // All that this run should print.
 }
 
+pub fn Author.new(seed: u32) -> Author { Author { rng: random.new(seed), model: Model.new() } }
+
 fn Author.pick(edit self, choices: [Text]) -> Text { choices[@rng.below(choices.size)] }
 
-fn Author.field(edit self) -> Text { "{@pick(people)}/{@pick(field_names)}" }
+pub fn Author.person(edit self) -> Text { @pick(people) }
+
+fn Author.field(edit self) -> Text { "{@person()}/{@pick(field_names)}" }
+
+fn Author.new_value(edit self) -> Text {
+  value = "\"value {@values.size}\""
+  @values.push(value)
+  value
+}
 
 // It may be one that hasn't come yet.
 fn Author.moment(edit self) -> Int? {
@@ -46,8 +56,7 @@ fn Author.add_step(edit self, session: Str) {
 
   match @rng.below(16) {
     0..=3 => {
-      value = "\"value {@values.size}\""
-      @values.push(value)
+      value = @new_value()
       @script += "{session}: set {field} {value}\n"
       @model.set(session, field, value)
     }
@@ -75,7 +84,7 @@ fn Author.add_step(edit self, session: Str) {
 }
 
 fn Author.add_view(edit self) {
-  (person, field, at) = (@pick(people), @field(), @moment())
+  (person, field, at) = (@person(), @field(), @moment())
   match @rng.below(8) {
     0 => {
       @script += "get {field}{at_text(at)}\n"
@@ -119,6 +128,27 @@ fn Author.add_survey(edit self) {
   @expected += @model.list_receipts()
 }
 
+// Returns a script that reads the whole store, and what it should print.
+pub fn Author.survey(edit self) -> (Text, Text) {
+  @expected = ""
+  @add_survey()
+  (replace(edit @script, ""), @expected)
+}
+
+// Commits a value of the person's and a copy of it, which is sure to succeed.
+fn Author.add_application(edit self, person: Str) {
+  (field, other, value) = ("{person}/{@pick(field_names)}", @field(), @new_value())
+  @script += "dee: begin\ndee: set {field} {value}\ndee: copy {field} to {other}\ndee: commit\n"
+  {
+    @model.begin("dee")
+    @model.set("dee", field, value)
+    @model.copy_value("dee", field, none, other)
+    @expected += @model.commit("dee")
+  } catch _ {
+    panic("nothing came between those steps")
+  }
+}
+
 // Sends the new lines, and waits for their answers.
 fn Author.send(edit self, program: HostProcess) {
   program.type_text(replace(edit @script, ""))
@@ -127,7 +157,7 @@ fn Author.send(edit self, program: HostProcess) {
 }
 
 // It counts each value, since a copy may have to go while its original stays.
-fn Author.check_files(self) {
+pub fn Author.check_files(self) {
   log = disk.log_texts().join("")
   for value in @values {
     held = @model.versions_holding(value)
@@ -138,21 +168,24 @@ fn Author.check_files(self) {
   }
 }
 
+// Erases from the model alone, and returns what the program should print when it does the same.
+pub fn Author.predict_erasure(edit self, person: Str) -> Text {
+  @model.erase(person, disk.commit_files()) catch e { "refused: {e.reason}\n" }
+}
+
 // The files are searched as soon as the receipt is out, before a later line or run could tidy them.
 fn Author.erase(edit self, program: HostProcess, person: Str) {
   @send(program)
   @script += "erase {person}\n"
-  @expected += @model.erase(person, disk.commit_files()) catch e { "refused: {e.reason}\n" }
+  @expected += @predict_erasure(person)
   @send(program)
   @check_files()
 }
 
-fn Author.play_run(edit self) {
-  program = start_command("run db")
-  @expected = ""
-  for _ in 0..120 {
+fn Author.play_lines(edit self, program: HostProcess, count: Int) {
+  for _ in 0..count {
     match @rng.below(30) {
-      0 => @erase(program, @pick(people))
+      0 => @erase(program, @person())
       1..=5 => @add_view() catch e { @expected += "refused: {e.reason}\n" }
       else => {
         session = @pick(session_names)
@@ -160,7 +193,35 @@ fn Author.play_run(edit self) {
       }
     }
   }
+}
 
+pub fn Author.play_run(edit self, lines: Int) {
+  program = @start_run()
+  @play_lines(program, lines)
+  @end_run(program)
+}
+
+// Fills a store with random sessions. It ends up with at least one erasure, which may be of this
+// person, and with values of theirs that were committed before it and after it.
+pub fn Author.play_past(edit self, person: Str) {
+  program = @start_run()
+  earlier = @person()
+  @add_application(earlier)
+  @add_application(person)
+  @play_lines(program, 40)
+  @erase(program, earlier)
+  @add_application(person)
+  @play_lines(program, 40)
+  @add_application(person)
+  @end_run(program)
+}
+
+fn Author.start_run(edit self) -> HostProcess {
+  @expected = ""
+  start_command("run db")
+}
+
+fn Author.end_run(edit self, program: HostProcess) {
   @add_survey()
   @send(program)
   program.close_input()
@@ -178,7 +239,7 @@ test "random sessions print what the model does, and the files hold only its val
   set_time_limit(120s)
   scenarios.run(lethe.main, autostart: false, () => {
     disk.create_store(layout)
-    var author = Author { rng: random.new(seed), model: Model.new() }
-    for _ in 0..3 { author.play_run() }
+    var author = Author.new(seed)
+    for _ in 0..3 { author.play_run(120) }
   })
 }
