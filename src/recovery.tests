@@ -1,5 +1,8 @@
 // Erases from random stores while the machine fails, and compares what's left with the model.
-import server/scenarios { CommandResult, power_loss, run_command }
+import file_trees
+import server/scenarios {
+  CommandResult, becomes_true, main_host, power_loss, run_command, set_disk_fault, start_command,
+}
 import ./disk { Layout }
 import ./main as lethe
 import ./sessions { Author }
@@ -19,10 +22,11 @@ fn Trial.new(seed: u32, layout: Layout) -> Trial {
   Trial { command: "erase db {person}", receipt, before, after }
 }
 
-// A run that failed prints nothing. Any answer has to be whole, and means that the files are clean.
+// A run that fails may get through only some of its lines, but any output means clean files.
 fn Trial.check_answer(self, result: CommandResult, answer: Str) {
   if result.stdout != "" or result.exit_code == 0 {
-    expect result.stdout == answer
+    expect answer.starts_with(result.stdout) and result.stdout.ends_with("\n")
+    if result.exit_code == 0 { expect result.stdout == answer }
     @after.check_files()
   }
 }
@@ -68,4 +72,68 @@ test "whatever fails, an erasure from a random store happens whole or not at all
 test "whatever fails, a later erasure happens whole or not at all" with scenarios {
   set_time_limit(120s)
   erase_while_failing(1, each(Layout.all))
+}
+
+// How far an erasure has got.
+type Stage = logged | first_rewrite_begun | first_file_rewritten | last_file_rewritten
+
+fn count_in_log(text: Str) -> Int { disk.log_texts().join("").count(text) }
+
+fn is_unconfirmed() -> Bool {
+  count_in_log("erasure_begun") > count_in_log("erasure_confirmed")
+}
+
+fn has_unfinished_file() -> Bool {
+  paths = main_host().edit_disk(fake => fake.files.keys())
+  paths.any(path => file_trees.is_unfinished(path.trim_prefix("db/")))
+}
+
+// The syncs are slowed, so the kill lands when the latest write isn't yet durable.
+fn Trial.kill_at(self, stage: Stage) {
+  markers = count_in_log(`"erased"`)
+  set_disk_fault(:slow(2s))
+  program = start_command(@command)
+  expect becomes_true(10m, () => match stage {
+    :logged => is_unconfirmed()
+    :first_rewrite_begun => is_unconfirmed() and has_unfinished_file()
+    :first_file_rewritten => count_in_log(`"erased"`) > markers
+    :last_file_rewritten => @after.agrees_with_log()
+  })
+
+  program.signal(:kill)
+  expect program.wait_for_exit(1m) is not none and program.stdout() == ""
+  set_disk_fault(:ok)
+  expect is_unconfirmed()
+}
+
+fn resume_while_failing(seed: u32, layout: Layout, stage: Stage) {
+  scenarios.run(lethe.main, autostart: false, () => {
+    var trial = Trial.new(seed, layout)
+    trial.kill_at(stage)
+    erasures = count_in_log("erasure_begun")
+
+    // This run only reads, but it has to finish the erasure first.
+    (survey, as_after) = trial.after.survey()
+    trial.check_answer(simulate(() => run_command("run db", input: survey)), as_after)
+
+    // A power cut can undo an entry that was never synced, and then the erasure hasn't begun.
+    is_undone = stage is :logged and count_in_log("erasure_begun") < erasures
+    expect run_command(trial.command).stdout
+      == if is_undone { trial.receipt } else { "nothing more to erase since {trial.receipt}" }
+    trial.check_finished()
+  })
+}
+
+test "whatever fails while an erasure from a random store is resumed, it's finished" (
+  seed: u32,
+  layout: Layout,
+  stage: Stage,
+) with scenarios {
+  set_time_limit(120s)
+  resume_while_failing(seed, layout, stage)
+}
+
+test "whatever fails while an erasure is resumed, it's finished" with scenarios {
+  set_time_limit(120s)
+  resume_while_failing(1, :several_each, each(Stage.all))
 }

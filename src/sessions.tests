@@ -156,6 +156,11 @@ fn Author.send(edit self, program: HostProcess) {
   expect program.stdout() == @expected
 }
 
+pub fn Author.agrees_with_log(self) -> Bool {
+  log = disk.log_texts().join("")
+  @values.all(value => log.count(value) == @model.versions_holding(value))
+}
+
 // It counts each value, since a copy may have to go while its original stays.
 pub fn Author.check_files(self) {
   log = disk.log_texts().join("")
