@@ -21,6 +21,19 @@ pub type History {
   claim every field, ids in @ids_by_field {
     every id in ids { id < @versions.size and @versions[id].field == field }
   }
+  // The index has every version, in order.
+  claim every id, version in @versions {
+    @ids_by_field.get(version.field) is some(ids) and ids.has(id)
+  }
+  claim every _, ids in @ids_by_field { is_rising(ids) }
+  // Every version belongs to a commit.
+  claim @commit_ends.is_sorted() and (@commit_ends.last() else 0) == @versions.size
+
+pub spec fn is_rising(numbers: [Size]) -> Bool {
+  every later in 0..numbers.size {
+    every earlier in 0..later { numbers[earlier] < numbers[later] }
+  }
+}
 
 // A version that claims to be a copy, and isn't one.
 pub type FalseCopy {}
@@ -37,12 +50,61 @@ pub fn History.new() -> History { History {} }
 
 pub fn History.now(self) -> Size { @commit_ends.size }
 
-// Adds a commit as the next moment. After a failure it's only partly added, so drop the history.
+// Adds a commit as the next moment.
 pub fn History.append(edit self, take commit: List<Version>) {
-  for version in take commit {
-    if not agrees_with_source(@versions, version) { fail FalseCopy {} }
-    @ids_by_field.get_or_insert(version.field, []).push(@versions.size)
-    @versions.push(version)
+  spec was = old self
+
+  // It's refused only for a copy that doesn't follow its source, or holds another value.
+  spec all = was.versions + old commit
+  claim succeeds == every id in was.versions.size..all.size {
+    if all[id].source is some(source) {
+      source < id and (all[id].content is not :value(_) or all[id].content == all[source].content)
+    }
+  }
+
+  // It's added whole or not at all.
+  claim if fails { identical(self, was) }
+  claim if succeeds {
+    @now() == was.now() + 1
+      and @versions == was.versions + old commit
+      and @committed_at(@now()) == old commit
+  }
+
+  // Earlier moments are as they were.
+  claim every moment in 1..=was.now() { @committed_at(moment) == was.committed_at(moment) }
+  claim every field: Field, moment: Size {
+    if moment <= was.now() {
+      @find(field, moment) == was.find(field, moment)
+        and @read(field, moment) == was.read(field, moment)
+    }
+  }
+
+  // The new moment has the commit's last write to each field, and otherwise what was there before.
+  claim every field: Field {
+    if succeeds {
+      if (old commit).last_where(version => version.field == field) is some(written) {
+        @read(field, @now()) == written.content
+      } else {
+        @read(field, @now()) == was.read(field, was.now())
+      }
+    }
+  }
+
+  first_id = @versions.size
+  @versions.append(commit)
+  for id in first_id..@versions.size {
+    if not agrees_with_source(@versions[..id], @versions[id]) {
+      @versions.truncate(first_id)
+      fail FalseCopy {}
+    }
+  }
+
+  for id in first_id..@versions.size {
+    invariant every _, ids in @ids_by_field {
+      is_rising(ids) and every earlier in ids { earlier < id }
+    }
+
+    @ids_by_field.get_or_insert(@versions[id].field, []).push(id)
   }
 
   @commit_ends.push(@versions.size)
@@ -50,6 +112,10 @@ pub fn History.append(edit self, take commit: List<Version>) {
 
 // Returns the moment at which a version was committed.
 pub fn History.moment_of(self, id: VersionId) -> Size {
+  claim if id < @versions.size {
+    1 <= result <= @now() and @size_at(result - 1) <= id < @size_at(result)
+  }
+
   @commit_ends.partition_point(end => end <= id) + 1
 }
 
@@ -68,9 +134,18 @@ pub fn History.fields(self) -> List<Field> {
 // Returns all of a field's versions, oldest first.
 pub fn History.ids_of(self, field: Field) -> [VersionId] { @ids_by_field.get(field) else [] }
 
+// The last version of a field among those that had been committed by a moment.
+pub spec fn History.latest(self, field: Field, moment: Size) -> Int? {
+  require moment <= @now()
+
+  @versions[..@size_at(moment)].find_last_where(version => version.field == field)
+}
+
 // Returns the version that a field had at a moment, or none if it hadn't been written yet.
 pub fn History.find(self, field: Field, moment: Size) -> VersionId? {
   require moment <= @now()
+
+  claim result == @latest(field, moment)
 
   end = @size_at(moment)
   ids = @ids_of(field)
@@ -79,6 +154,14 @@ pub fn History.find(self, field: Field, moment: Size) -> VersionId? {
 
 pub fn History.read(self, field: Field, moment: Size) -> Content? {
   require moment <= @now()
+
+  claim if @latest(field, moment) is some(id) {
+    result == @versions[id].content
+  } else {
+    result is none
+  }
+
+  claim if moment == 0 { result is none }
 
   @versions[try @find(field, moment)].content
 }

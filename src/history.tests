@@ -24,6 +24,15 @@ test "a copy has to follow its source, and match it" {
   expect history.append([copied("desk/mail", "a", 2)]) fails FalseCopy {}
 }
 
+test "a commit with a false copy adds nothing" {
+  var history = History.new()
+  expect history.append([typed("ada/email", "a"), copied("desk/mail", "b", 0)]) fails FalseCopy {}
+  history.append([typed("bob/email", "b")])
+
+  expect history.versions == [typed("bob/email", "b")]
+  expect history.read(named("ada/email"), 1) is none
+}
+
 // Ada's address goes to Bob's form, and from there to the desk's.
 fn chain_of_copies() -> History {
   var history = History.new()
