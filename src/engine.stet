@@ -1,7 +1,7 @@
 // The history and the sessions that work on it, with snapshot isolation. This is all in memory.
 import ./field { Field, Name }
 import ./history { Content, History, VersionId, must_erase }
-import ./transaction { Refusal, Transaction }
+import ./transaction { Place, Refusal, Transaction, Write }
 
 // A stopped transaction's writes are gone. Its session is refused until it commits or aborts, so
 // that the rest of its steps can't run as if nothing had happened.
@@ -29,12 +29,32 @@ pub type Engine { pub readonly history: History, sessions: Map<Name, Session> = 
 
 pub fn Engine.new(take history: History) -> Engine { Engine { history } }
 
+// A session's transaction, if it has one that's open.
+pub spec fn Engine.transaction(self, session: Name) -> Transaction? {
+  if @sessions.get(session) is some(:open(transaction)) { transaction } else { none }
+}
+
 pub fn Engine.begin(edit self, session: Name) {
+  claim if succeeds {
+    @transaction(session) is some(begun)
+      and begun.snapshot == @history.now()
+      and begun.writes.is_empty()
+  }
+
   if @sessions.has(session) { fail Refusal.already_open }
   @sessions[session] = :open(Transaction.new(@history.now()))
 }
 
 pub fn Engine.get(edit self, session: Name, field: Field, at: Size? = none) -> Content? {
+  claim every place: Place? {
+    if (old self).transaction(session) is some(was) and was.sees(@history, field, at, place) {
+      succeeds
+        and result == was.content_at(@history, place)
+        and @transaction(session) is some(now)
+        and now.has_noted(@history, place)
+    }
+  }
+
   edit transaction = open_transaction(edit @sessions, session)
   transaction.get(@history, field, at)
 }
@@ -50,6 +70,25 @@ pub fn Engine.delete(edit self, session: Name, take field: Field) {
 }
 
 pub fn Engine.copy_value(edit self, session: Name, from: Field, at: Size?, take to: Field) {
+  // It adds one write, which is linked to the version that the session sees.
+  claim if succeeds {
+    (old self).transaction(session) is some(was)
+      and @transaction(session) is some(now)
+      and now.writes.last() is some(write)
+      and now.writes == was.writes + [write]
+      and write.field == old to
+      and was.is_copy(@history, from, at, write)
+  }
+
+  // Any value that it sees can be copied.
+  claim every place: Place? {
+    if (old self).transaction(session) is some(was)
+        and was.sees(@history, from, at, place)
+        and was.content_at(@history, place) is some(:value(_)) {
+      succeeds
+    }
+  }
+
   edit transaction = open_transaction(edit @sessions, session)
   transaction.copy_value(@history, from, at, to)
 }

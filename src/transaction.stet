@@ -27,16 +27,85 @@ pub type Transaction {
   pub readonly writes: List<Write> = [],
   latest_writes: Map<Field, Size> = Map(),
 }
+  claim every field: Field {
+    @latest_writes.get(field) == @writes.find_last_where(write => write.field == field)
+  }
+  claim every position, write in @writes {
+    has_known_source(write, @writes[..position], @values_read)
+  }
+  // A write is never changed, so a copy keeps its link.
+  claim every method {
+    (old @writes).is_prefix_of(@writes) and @snapshot == old @snapshot
+  }
   // A read is never forgotten.
   claim every method {
     every id in old @values_read { @values_read.has(id) }
   }
 
+// A copy's source is a version that was read, or an earlier write of the same value.
+spec fn has_known_source(write: Write, earlier: [Write], values_read: Set<VersionId>) -> Bool {
+  match write.source {
+    none => true
+    some(:committed(id)) => values_read.has(id)
+    some(:pending(position)) =>
+      position < earlier.size and earlier[position].content == write.content
+  }
+}
+
 pub fn Transaction.new(snapshot: Size) -> Transaction { Transaction { snapshot } }
+
+// Whether this is where a transaction should find a field: at its own last write, or else at the
+// latest version in its snapshot. If a moment is named, its own writes don't count.
+pub spec fn Transaction.sees(
+  self,
+  history: History,
+  field: Field,
+  at: Size?,
+  place: Place?,
+) -> Bool {
+  moment = at else @snapshot
+  if at is none and @writes.find_last_where(write => write.field == field) is some(position) {
+    place is some(:pending(found)) and found == position
+  } else if moment > @snapshot or moment > history.now() {
+    false
+  } else if history.latest(field, moment) is some(id) {
+    place is some(:committed(found)) and found == id
+  } else {
+    place is none
+  }
+}
+
+pub spec fn Transaction.content_at(self, history: History, place: Place?) -> Content? {
+  match try place {
+    :committed(id) => history.versions.get(id)?.content
+    :pending(position) => @writes.get(position)?.content
+  }
+}
+
+// Whether a write is a copy of what the transaction sees in a field, and is linked to that.
+pub spec fn Transaction.is_copy(
+  self,
+  history: History,
+  from: Field,
+  at: Size?,
+  write: Write,
+) -> Bool {
+  @sees(history, from, at, write.source)
+    and write.content is :value(_)
+    and write.content == @content_at(history, write.source)
+}
 
 // Reads a field as the transaction sees it, or as it was at an earlier moment.
 pub fn Transaction.get(edit self, history: History, field: Field, at: Size? = none) -> Content? {
   claim if succeeds { @has_noted(history, (old self).locate(history, field, at)) }
+
+  claim every place: Place? {
+    if (old self).sees(history, field, at, place) {
+      succeeds and result == (old self).content_at(history, place)
+    }
+  }
+
+  claim @writes == old @writes
 
   @read(history, try @locate(history, field, at))
 }
@@ -51,6 +120,15 @@ pub fn Transaction.delete(edit self, take field: Field) {
 
 pub fn Transaction.copy_value(edit self, history: History, from: Field, at: Size?, take to: Field) {
   claim if succeeds { @has_noted(history, (old self).locate(history, from, at)) }
+
+  claim if succeeds {
+    @writes.last() is some(write)
+      and @writes == old @writes + [write]
+      and write.field == old to
+      and (old self).is_copy(history, from, at, write)
+  } else {
+    @writes == old @writes
+  }
 
   source = @locate(history, from, at) else fail Refusal.no_value
   content = @read(history, source)
@@ -85,6 +163,9 @@ pub fn Transaction.versions(self, first_id: VersionId) -> List<Version> {
 }
 
 fn Transaction.locate(self, history: History, field: Field, at: Size?) -> Place? {
+  claim if succeeds { @sees(history, field, at, result) }
+  claim fails == (at is some(moment) and moment > @snapshot)
+
   if at is none and @latest_writes.get(field) is some(position) { return :pending(position) }
   moment = at else @snapshot
   if moment > @snapshot { fail Refusal.future }
@@ -105,7 +186,7 @@ fn Transaction.read(edit self, history: History, place: Place) -> Content {
 }
 
 // If a committed value is at this place, it's among those that the transaction has read.
-spec fn Transaction.has_noted(self, history: History, place: Place?) -> Bool {
+pub spec fn Transaction.has_noted(self, history: History, place: Place?) -> Bool {
   if place is some(:committed(id))
       and id < history.versions.size
       and history.versions[id].content is :value(_) {
@@ -114,6 +195,8 @@ spec fn Transaction.has_noted(self, history: History, place: Place?) -> Bool {
 }
 
 fn Transaction.write(edit self, take write: Write) {
+  proved require has_known_source(write, @writes, @values_read)
+
   @latest_writes[write.field] = @writes.size
   @writes.push(write)
 }
