@@ -1,6 +1,6 @@
 // The history and the sessions that work on it, with snapshot isolation. This is all in memory.
 import ./field { Field, Name }
-import ./history { Content, History, VersionId, must_erase }
+import ./history { Content, History, Version, VersionId, comes_from, must_erase }
 import ./transaction { Place, Refusal, Transaction, Write }
 
 // A stopped transaction's writes are gone. Its session is refused until it commits or aborts, so
@@ -20,6 +20,25 @@ pub type Engine { pub readonly history: History, sessions: Map<Name, Session> = 
       }
     }
   }
+  // An open transaction's copies still match their sources.
+  claim every _, session in @sessions {
+    if session is :open(transaction) {
+      every write in transaction.writes {
+        if write.source is some(:committed(id)) {
+          id < @history.versions.size and @history.versions[id].content == write.content
+        }
+      }
+    }
+  }
+  // No step of any session changes a transaction's snapshot, or a write that it has made.
+  claim every method {
+    every name, session in old @sessions {
+      if session is :open(was) and @sessions.get(name) is some(:open(now)) {
+        was.writes.is_prefix_of(now.writes) and now.snapshot == was.snapshot
+      }
+    }
+  }
+  claim every method except [commit, erase] { identical(@history, old @history) }
   // Only ending a stopped transaction frees its session.
   claim every method except [commit, abort] {
     every name, session in old @sessions {
@@ -32,6 +51,13 @@ pub fn Engine.new(take history: History) -> Engine { Engine { history } }
 // A session's transaction, if it has one that's open.
 pub spec fn Engine.transaction(self, session: Name) -> Transaction? {
   if @sessions.get(session) is some(:open(transaction)) { transaction } else { none }
+}
+
+// The write that a session has made since an earlier state, if it has made exactly one.
+pub spec fn Engine.added_write(self, earlier: Engine, session: Name) -> Write? {
+  writes = (try @transaction(session)).writes
+  added = try writes.last()
+  if writes == (try earlier.transaction(session)).writes + [added] { added } else { none }
 }
 
 pub fn Engine.begin(edit self, session: Name) {
@@ -60,11 +86,20 @@ pub fn Engine.get(edit self, session: Name, field: Field, at: Size? = none) -> C
 }
 
 pub fn Engine.set(edit self, session: Name, take field: Field, take value: Text) {
+  claim if succeeds {
+    @added_write(old self, session)
+      == Write { field: old field, content: :value(old value), source: none }
+  }
+
   edit transaction = open_transaction(edit @sessions, session)
   transaction.set(field, value)
 }
 
 pub fn Engine.delete(edit self, session: Name, take field: Field) {
+  claim if succeeds {
+    @added_write(old self, session) == Write { field: old field, content: :deleted, source: none }
+  }
+
   edit transaction = open_transaction(edit @sessions, session)
   transaction.delete(field)
 }
@@ -73,9 +108,7 @@ pub fn Engine.copy_value(edit self, session: Name, from: Field, at: Size?, take 
   // It adds one write, which is linked to the version that the session sees.
   claim if succeeds {
     (old self).transaction(session) is some(was)
-      and @transaction(session) is some(now)
-      and now.writes.last() is some(write)
-      and now.writes == was.writes + [write]
+      and @added_write(old self, session) is some(write)
       and write.field == old to
       and was.is_copy(@history, from, at, write)
   }
@@ -93,11 +126,69 @@ pub fn Engine.copy_value(edit self, session: Name, from: Field, at: Size?, take 
   transaction.copy_value(@history, from, at, to)
 }
 
+// The id of what's at a place, once a transaction's writes have become the versions from `first_id`
+// on.
+pub spec fn id_of(place: Place, first_id: Size) -> Int {
+  match place {
+    :committed(id) => id
+    :pending(position) => first_id + position
+  }
+}
+
+// Whether the versions from `first_id` on are these writes, each linked to the same source.
+pub spec fn records(versions: [Version], first_id: Size, writes: [Write]) -> Bool {
+  versions.size == first_id + writes.size and every position, write in writes {
+    version = versions[first_id + position]
+    version.field == write.field
+      and version.content == write.content
+      and if write.source is some(place) {
+        version.source is some(id) and id == id_of(place, first_id)
+      } else {
+        version.source is none
+      }
+  }
+}
+
 // Ends the transaction. Returns the new moment, or none if there was nothing to write.
 pub fn Engine.commit(edit self, session: Name) -> Size? {
   claim if (old @sessions).get(session) is some(:stopped) {
     fails Refusal.stopped and identical(@history, old @history)
   }
+
+  spec was = old @history
+  claim if succeeds and result is some(moment) {
+    moment == @history.now()
+      and moment == was.now() + 1
+      and (old self).transaction(session) is some(committed)
+      and records(@history.versions, was.versions.size, committed.writes)
+  } else {
+    identical(@history, was)
+  }
+
+  claim @history.extends(was)
+
+  // An erasure that reaches a version will reach what this transaction copied from it.
+  claim if succeeds and (old self).transaction(session) is some(committed) {
+    every position, write in committed.writes {
+      every person: Text {
+        if write.source is some(place)
+            and comes_from(@history.versions, id_of(place, was.versions.size), person) {
+          must_erase(@history.versions, was.versions.size + position, person)
+        }
+      }
+    }
+  }
+
+  // An open transaction is refused only if one of its fields has been written since it began.
+  claim if (old self).transaction(session) is some(ending) {
+    if any write in ending.writes { was.is_written_after(write.field, ending.snapshot) } {
+      fails Refusal.conflict
+    } else {
+      succeeds and (result is none) == ending.writes.is_empty()
+    }
+  }
+
+  claim History.append never failed
 
   ended = @sessions.swap_remove(session) else fail Refusal.not_open
   :open(transaction) = ended else fail Refusal.stopped

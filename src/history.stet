@@ -50,6 +50,18 @@ pub fn History.new() -> History { History {} }
 
 pub fn History.now(self) -> Size { @commit_ends.size }
 
+// Whether every version and moment of an earlier history is as it was.
+pub spec fn History.extends(self, was: History) -> Bool {
+  was.versions.is_prefix_of(@versions)
+    and was.commit_ends.is_prefix_of(@commit_ends)
+    and every field: Field, moment: Size {
+      if moment <= was.now() {
+        @find(field, moment) == was.find(field, moment)
+          and @read(field, moment) == was.read(field, moment)
+      }
+    }
+}
+
 // Adds a commit as the next moment.
 pub fn History.append(edit self, take commit: List<Version>) {
   spec was = old self
@@ -70,14 +82,7 @@ pub fn History.append(edit self, take commit: List<Version>) {
       and @committed_at(@now()) == old commit
   }
 
-  // Earlier moments are as they were.
-  claim every moment in 1..=was.now() { @committed_at(moment) == was.committed_at(moment) }
-  claim every field: Field, moment: Size {
-    if moment <= was.now() {
-      @find(field, moment) == was.find(field, moment)
-        and @read(field, moment) == was.read(field, moment)
-    }
-  }
+  claim @extends(was)
 
   // The new moment has the commit's last write to each field, and otherwise what was there before.
   claim every field: Field {
@@ -133,6 +138,16 @@ pub fn History.fields(self) -> List<Field> {
 
 // Returns all of a field's versions, oldest first.
 pub fn History.ids_of(self, field: Field) -> [VersionId] { @ids_by_field.get(field) else [] }
+
+pub spec fn History.is_written_after(self, field: Field, moment: Size) -> Bool {
+  any id, version in @versions { version.field == field and @moment_of(id) > moment }
+}
+
+pub fn History.has_changed(self, field: Field, since: Size) -> Bool {
+  claim result == @is_written_after(field, since)
+
+  @ids_of(field).last() is some(id) and @moment_of(id) > since
+}
 
 // The last version of a field among those that had been committed by a moment.
 pub spec fn History.latest(self, field: Field, moment: Size) -> Int? {

@@ -42,13 +42,12 @@ pub type Transaction {
     every id in old @values_read { @values_read.has(id) }
   }
 
-// A copy's source is a version that was read, or an earlier write of the same value.
+// A copy holds a value. Its source is a version that was read, or an earlier write of that value.
 spec fn has_known_source(write: Write, earlier: [Write], values_read: Set<VersionId>) -> Bool {
-  match write.source {
-    none => true
-    some(:committed(id)) => values_read.has(id)
-    some(:pending(position)) =>
-      position < earlier.size and earlier[position].content == write.content
+  source = write.source else return true
+  write.content is :value(_) and match source {
+    :committed(id) => values_read.has(id)
+    :pending(position) => position < earlier.size and earlier[position].content == write.content
   }
 }
 
@@ -138,9 +137,9 @@ pub fn Transaction.copy_value(edit self, history: History, from: Field, at: Size
 
 // The first of two overlapping transactions to commit a field wins.
 pub fn Transaction.has_conflict(self, history: History) -> Bool {
-  @latest_writes.any((field, _) => {
-    history.ids_of(field).last() is some(id) and history.moment_of(id) > @snapshot
-  })
+  claim result == any write in @writes { history.is_written_after(write.field, @snapshot) }
+
+  @latest_writes.any((field, _) => history.has_changed(field, since: @snapshot))
 }
 
 // Whether the transaction could write the person's values back, given that they've just been erased
