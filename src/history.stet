@@ -203,6 +203,10 @@ pub spec fn must_erase(versions: [Version], id: Int, person: Str) -> Bool {
   comes_from(versions, id, person) and versions[id].content is :value(_)
 }
 
+pub spec fn History.has_moments_of(self, other: History) -> Bool {
+  @commit_ends == other.commit_ends
+}
+
 // Blanks the person's values and all their copies. Returns the versions that it blanked, oldest
 // first.
 pub fn History.erase(edit self, person: Name) -> List<VersionId> {
@@ -214,6 +218,7 @@ pub fn History.erase(edit self, person: Name) -> List<VersionId> {
   }
 
   claim every id in 0..was.size { result.has(id) == must_erase(was, id, person) }
+  claim every id in result { id < was.size }
   claim result.size == range_list(0, was.size).count(id => must_erase(was, id, person))
 
   // None of the person's fields reads as a value, at any moment.
@@ -225,6 +230,8 @@ pub fn History.erase(edit self, person: Name) -> List<VersionId> {
   claim every field: Field, moment: Size {
     if moment <= @now() { @find(field, moment) == (old self).find(field, moment) }
   }
+
+  claim @has_moments_of(old self)
 
   is_theirs = trace_copies(@versions, person)
   var blanked = List<VersionId>()

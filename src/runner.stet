@@ -9,6 +9,9 @@ pub type Outcome = done | refused
 
 // A refusal is printed like any other answer. A failure of the store is passed on.
 pub fn run(edit store: Store, command: Command) -> Outcome {
+  proved require store.is_in_step()
+  claim if succeeds { store.is_in_step() }
+
   perform(edit store, command) catch Refusal(refusal) {
     prefix = if command is :step(session, _) { "{session}: " } else { "" }
     Console.print("{prefix}refused: {refusal.message}")
@@ -26,6 +29,8 @@ pub fn finish(store: Store) -> Outcome {
 }
 
 fn perform(edit store: Store, command: Command) {
+  proved require store.is_in_step()
+
   match command {
     :step(session, step) => take_step(edit store, session, step)
     :get(lookup) => Console.print(views.get(store.engine.history, lookup))
@@ -48,6 +53,8 @@ fn print_all(lines: [Text]) {
 }
 
 fn take_step(edit store: Store, session: Name, step: Step) {
+  proved require store.is_in_step()
+
   match step {
     :begin => store.engine.begin(session)
     :get(lookup) => {

@@ -6,7 +6,7 @@
 import ./engine { Engine }
 import ./entry { Commit, Entry }
 import ./field { Name }
-import ./history { History, VersionId }
+import ./history { History, VersionId, must_erase }
 import ./log_files { LogFiles, OutOfPlace, Problem }
 import ./receipt { Receipt }
 import ./transaction { Refusal }
@@ -19,6 +19,38 @@ pub unique type Store {
   log: LogFiles,
 }
 
+// Whether every commit in memory is in a file.
+pub spec fn Store.is_in_step(self) -> Bool { @commit_files.size == @engine.history.now() }
+
+// Whether a file holds a version that erasing the person has to blank.
+spec fn is_due(history: History, commit_files: [Int], person: Name, file: Int) -> Bool {
+  any id in 0..history.versions.size {
+    must_erase(history.versions, id, person) and commit_files.get(history.moment_of(id) - 1) == file
+  }
+}
+
+spec fn is_rewritten(file: Int) -> Bool {
+  any LogFiles.rewrite(_, rewritten, _) returned _ { rewritten == file }
+}
+
+// Whether these files include every one that holds a version that erasing the person has to blank.
+spec fn covers(files: [Int], history: History, commit_files: [Int], person: Name) -> Bool {
+  every id in 0..history.versions.size {
+    if must_erase(history.versions, id, person) {
+      commit_files.get(history.moment_of(id) - 1) is some(file) and files.has(file)
+    }
+  }
+}
+
+// Whether each version that erasing the person has to blank is in a file that has been rewritten.
+spec fn has_rewritten_all(history: History, commit_files: [Int], person: Name) -> Bool {
+  every id in 0..history.versions.size {
+    if must_erase(history.versions, id, person) {
+      commit_files.get(history.moment_of(id) - 1) is some(file) and is_rewritten(file)
+    }
+  }
+}
+
 pub type Erased = now(Receipt, stopped: List<Name>) | already(Receipt)
 
 // What the log's entries add up to.
@@ -28,17 +60,48 @@ type Replay {
   receipts: List<Receipt> = [],
   unconfirmed: Receipt? = none,
 }
+  claim @commit_files.size == @history.now()
 
 pub fn open(folder: Path) -> Store {
+  claim if succeeds { result.is_in_step() and recover returned _ }
+
   var replay = Replay { history: History.new() }
   log = log_files.open(folder, (file, found) => replay.apply(file, found))
+  recover(replay, log)
+}
+
+// Makes a store of what was replayed, once any erasure that was cut short has been finished.
+fn recover(take replay: Replay, take log: LogFiles) -> Store {
+  spec was = old replay
+  claim if succeeds { result.is_in_step() }
+
+  // The confirmation is logged only when every file that still held the values has been rewritten.
+  claim before LogFiles.append(_, _) {
+    was.unconfirmed is some(begun)
+      and has_rewritten_all(was.history, was.commit_files, begun.person)
+  }
+
+  // Nobody gets the store until the values are gone from it, and the receipt is the one that was
+  // logged.
+  claim if succeeds and was.unconfirmed is some(begun) {
+    has_rewritten_all(was.history, was.commit_files, begun.person)
+      and result.receipts == was.receipts + [begun]
+      and every id in 0..was.history.versions.size {
+        if must_erase(was.history.versions, id, begun.person) {
+          result.engine.history.versions.get(id)?.content is some(:erased)
+        }
+      }
+  }
+
   left_to_blank = replay.blank_the_rest()
 
   Replay { history, commit_files, receipts, unconfirmed } = take replay
   var store = Store { engine: Engine.new(history), receipts, commit_files, log }
   if unconfirmed is some(receipt) {
     moments = moments_of(store.engine.history, left_to_blank)
-    store.finish_erasure(receipt, files_of(store.commit_files, moments))
+    files = files_of(store.commit_files, moments)
+    prove covers(files, was.history, was.commit_files, receipt.person)
+    store.finish_erasure(receipt, files)
     Log.line("finished erasure {receipt.number}, which had been cut short")
   }
 
@@ -49,6 +112,21 @@ pub fn open(folder: Path) -> Store {
 }
 
 fn Replay.apply(edit self, file: Int, found: Entry) {
+  claim if succeeds and found is :commit(logged) {
+    @commit_files == old @commit_files + [file]
+      and @history.now() == logged.moment
+      and @history.committed_at(logged.moment) == logged.versions
+  } else {
+    @commit_files == old @commit_files
+  }
+
+  claim if succeeds and found is :erasure_begun(begun) { @unconfirmed == begun }
+
+  // Nothing but its confirmation can follow the start of an erasure.
+  claim if succeeds and old @unconfirmed is some(begun) {
+    found == :erasure_confirmed(begun.number)
+  }
+
   match found {
     :commit(commit) => {
       if @unconfirmed is not none or commit.moment != @history.now() + 1 { fail OutOfPlace {} }
@@ -74,7 +152,20 @@ fn Replay.blank_the_rest(edit self) -> List<VersionId> {
 
 // Returns the new moment once it's durable, or none if the transaction wrote nothing.
 pub fn Store.commit(edit self, session: Name) -> Size? {
+  proved require @is_in_step()
+  claim if succeeds or fails Refusal(_) { @is_in_step() }
   claim if succeeds and result is not none { LogFiles.append returned _ }
+
+  // The commit is logged as it is in memory, and the store remembers the file that took it.
+  claim (old @commit_files).is_prefix_of(@commit_files)
+  claim if succeeds and result is some(made) {
+    any LogFiles.append(_, logged) returned file {
+      @commit_files.get(made - 1) == file
+        and logged is :commit(commit)
+        and commit.moment == made
+        and is_as_in(@engine.history, commit)
+    }
+  }
 
   moment = try @engine.commit(session)
   @commit_files.push(@log.append(commit_entry(@engine.history, moment)))
@@ -84,8 +175,29 @@ pub fn Store.commit(edit self, session: Name) -> Size? {
 // Returns once the erasure is confirmed. If there's nothing to erase it writes nothing, so a
 // mistyped name gets no receipt, and a repeated request gets the same one.
 pub fn Store.erase(edit self, person: Name) -> Erased {
+  proved require @is_in_step()
+  claim @is_in_step() and @commit_files == old @commit_files
   claim before LogFiles.rewrite(_, _, _) { LogFiles.append returned _ }
   claim if succeeds and result is :now(_, _) { Store.finish_erasure returned _ }
+
+  // It rewrites every file that holds a version to blank before it confirms, and no other file.
+  spec was = old @engine.history
+  spec homes = old @commit_files
+  claim before LogFiles.append(_, logged) {
+    logged is :erasure_begun(_) or has_rewritten_all(was, homes, person)
+  }
+
+  claim if succeeds { has_rewritten_all(was, homes, person) }
+  claim before LogFiles.rewrite(_, file, _) { is_due(was, homes, person, file) }
+
+  // Whoever has a value in the store gets a new receipt, which is the one that was logged.
+  spec held = range_list(0, was.versions.size).count(id => must_erase(was.versions, id, person))
+  claim if fails Refusal(_) or (succeeds and result is :already(_)) { held == 0 }
+  claim if succeeds and result is :now(issued, _) {
+    issued.person == person
+      and issued.versions == held
+      and any LogFiles.append(_, logged) returned _ { logged == :erasure_begun(issued) }
+  }
 
   erasure = @engine.erase(person)
   if erasure.blanked.is_empty() and erasure.stopped.is_empty() {
@@ -95,6 +207,7 @@ pub fn Store.erase(edit self, person: Name) -> Erased {
 
   moments = moments_of(@engine.history, erasure.blanked)
   files = files_of(@commit_files, moments)
+  prove covers(files, was, homes, person)
   receipt = Receipt {
     number: @receipts.size + 1,
     person,
@@ -116,9 +229,19 @@ fn Store.finish_erasure(edit self, take receipt: Receipt, files: [Int]) {
 
   // The confirmation is logged only when every one of the files has been rewritten.
   claim before LogFiles.append(_, _) {
-    every due in files {
-      any LogFiles.rewrite(_, file, _) returned _ { file == due }
-    }
+    every due in files { is_rewritten(due) }
+  }
+
+  claim if succeeds {
+    every due in files { is_rewritten(due) }
+  }
+
+  claim if succeeds { @receipts == old @receipts + [old receipt] }
+  claim identical(@engine, old @engine)
+
+  // No commit is written back as the file had it.
+  claim before entry.encode(written) {
+    if written is :commit(commit) { is_as_in(old @engine.history, commit) }
   }
 
   // Newest first, so that no copy on disk ever outlives its original. A history refuses those.
@@ -137,18 +260,35 @@ fn Store.finish_erasure(edit self, take receipt: Receipt, files: [Int]) {
   @receipts.push(receipt)
 }
 
+spec fn is_as_in(history: History, commit: Commit) -> Bool {
+  1 <= commit.moment <= history.now() and commit.versions == history.committed_at(commit.moment)
+}
+
 fn commit_entry(history: History, moment: Size) -> Entry {
   :commit(Commit { moment, versions: history.committed_at(moment) })
 }
 
 // Both of these take their items oldest first, and return each answer once.
 fn moments_of(history: History, ids: [VersionId]) -> List<Size> {
+  claim every id in ids { result.has(history.moment_of(id)) }
+  claim every moment in result {
+    any id in ids { history.moment_of(id) == moment }
+  }
+
   var moments = ids.map(id => history.moment_of(id))
   moments.dedup()
   moments
 }
 
 fn files_of(commit_files: [Int], moments: [Size]) -> List<Int> {
+  claim every moment in moments {
+    commit_files.get(moment - 1) is some(file) and result.has(file)
+  }
+
+  claim every file in result {
+    any moment in moments { commit_files.get(moment - 1) == file }
+  }
+
   var files = moments.map(moment => commit_files[moment - 1])
   files.dedup()
   files
