@@ -206,6 +206,8 @@ pub fn Engine.abort(edit self, session: Name) {
 
 // Erases the person from the history, and stops each transaction that could write them back.
 pub fn Engine.erase(edit self, person: Name) -> Erasure {
+  claim @history.is_erasure_of(old @history, person)
+
   // It stops those that read an erased value or wrote to the person's fields, and no others.
   claim every name, session in old @sessions {
     if session is :open(transaction)

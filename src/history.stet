@@ -181,7 +181,8 @@ pub fn History.read(self, field: Field, moment: Size) -> Content? {
   @versions[try @find(field, moment)].content
 }
 
-fn History.size_at(self, moment: Size) -> Size {
+// Returns how many versions had been committed by a moment.
+pub fn History.size_at(self, moment: Size) -> Size {
   require moment <= @now()
 
   if moment == 0 { 0 } else { @commit_ends[moment - 1] }
@@ -203,8 +204,22 @@ pub spec fn must_erase(versions: [Version], id: Int, person: Str) -> Bool {
   comes_from(versions, id, person) and versions[id].content is :value(_)
 }
 
-pub spec fn History.has_moments_of(self, other: History) -> Bool {
-  @commit_ends == other.commit_ends
+// Whether these are the versions of an earlier history from `first_id` on, with just those blanked
+// that erasing the person has to blank.
+pub spec fn is_blanked(versions: [Version], first_id: Size, was: History, person: Name) -> Bool {
+  every position, version in versions {
+    was.versions.get(first_id + position) is some(before)
+      and version
+        == if must_erase(was.versions, first_id + position, person) {
+          Version { ..before, content: :erased }
+        } else {
+          before
+        }
+  }
+}
+
+pub spec fn History.is_erasure_of(self, was: History, person: Name) -> Bool {
+  @commit_ends == was.commit_ends and is_blanked(@versions, 0, was, person)
 }
 
 // Blanks the person's values and all their copies. Returns the versions that it blanked, oldest
@@ -231,7 +246,7 @@ pub fn History.erase(edit self, person: Name) -> List<VersionId> {
     if moment <= @now() { @find(field, moment) == (old self).find(field, moment) }
   }
 
-  claim @has_moments_of(old self)
+  claim @is_erasure_of(old self, person)
 
   is_theirs = trace_copies(@versions, person)
   var blanked = List<VersionId>()

@@ -47,6 +47,7 @@ pub unique type LogFiles {
   tail: io.Appender,
   lock: io.Lock,
 }
+  claim @tail.file.name == file_path(@folder, @last_file).display()
 
 // An entry that doesn't follow from the ones before it.
 pub data OutOfPlace {}
@@ -100,10 +101,12 @@ fn renew_last_file(folder: Path, file: Int, bytes: [u8], whole_size: Size) {
 pub fn LogFiles.append(edit self, new_entry: Entry) -> Int {
   claim if succeeds { io.Appender.sync returned _ }
   claim before io.Appender.sync(_) { io.Appender.add returned _ }
+  claim if succeeds { @tail.file.name == file_path(@folder, result).display() }
+  claim before io.Appender.add(_, line) { line == entry.encode(new_entry).bytes }
 
   if @tail.size >= @settings.file_bytes {
+    @tail = io.open_appender(file_path(@folder, @last_file + 1))
     @last_file += 1
-    @tail = io.open_appender(file_path(@folder, @last_file))
   }
 
   @tail.add(entry.encode(new_entry))
@@ -115,6 +118,9 @@ pub fn LogFiles.append(edit self, new_entry: Entry) -> Int {
 // one or the new one, and when this returns the new one is durable.
 pub fn LogFiles.rewrite(edit self, file: Int, revise: fn(Entry) -> Entry fails OutOfPlace) {
   claim if succeeds { io.save returned _ }
+  claim before io.save(saved, _, is_durable) {
+    is_durable and saved.display() == file_path(old @folder, file).display()
+  }
 
   path = file_path(@folder, file)
   entries = decode_file(file, io.read(path), may_be_torn: false).entries

@@ -6,7 +6,7 @@
 import ./engine { Engine }
 import ./entry { Commit, Entry }
 import ./field { Name }
-import ./history { History, VersionId, must_erase }
+import ./history { History, VersionId, is_blanked, must_erase }
 import ./log_files { LogFiles, OutOfPlace, Problem }
 import ./receipt { Receipt }
 import ./transaction { Refusal }
@@ -51,6 +51,15 @@ spec fn has_rewritten_all(history: History, commit_files: [Int], person: Name) -
   }
 }
 
+// If an entry is a commit, it's that moment's whole commit, with markers for just the person's
+// values.
+spec fn is_clean(written: Entry, was: History, person: Name) -> Bool {
+  :commit(commit) = written else return true
+  1 <= commit.moment <= was.now()
+    and commit.versions.size == was.committed_at(commit.moment).size
+    and is_blanked(commit.versions, was.size_at(commit.moment - 1), was, person)
+}
+
 pub type Erased = now(Receipt, stopped: List<Name>) | already(Receipt)
 
 // What the log's entries add up to.
@@ -86,11 +95,12 @@ fn recover(take replay: Replay, take log: LogFiles) -> Store {
   claim if succeeds and was.unconfirmed is some(begun) {
     has_rewritten_all(was.history, was.commit_files, begun.person)
       and result.receipts == was.receipts + [begun]
-      and every id in 0..was.history.versions.size {
-        if must_erase(was.history.versions, id, begun.person) {
-          result.engine.history.versions.get(id)?.content is some(:erased)
-        }
-      }
+      and result.engine.history.is_erasure_of(was.history, begun.person)
+  }
+
+  claim if succeeds and was.unconfirmed is none { identical(result.engine.history, was.history) }
+  claim before entry.encode(written) {
+    was.unconfirmed is some(begun) and is_clean(written, was.history, begun.person)
   }
 
   left_to_blank = replay.blank_the_rest()
@@ -189,6 +199,10 @@ pub fn Store.erase(edit self, person: Name) -> Erased {
 
   claim if succeeds { has_rewritten_all(was, homes, person) }
   claim before LogFiles.rewrite(_, file, _) { is_due(was, homes, person, file) }
+
+  // In memory and in each commit that it writes back, those versions are blanked and no others.
+  claim @engine.history.is_erasure_of(was, person)
+  claim before entry.encode(written) { is_clean(written, was, person) }
 
   // Whoever has a value in the store gets a new receipt, which is the one that was logged.
   spec held = range_list(0, was.versions.size).count(id => must_erase(was.versions, id, person))
