@@ -236,6 +236,12 @@ test "a mistyped name gets no receipt, and a repeat gets the same one" with scen
     expect run_command("erase db ada").stdout == ada_receipt
     expect run_command("erase db ada")
       == CommandResult { stdout: "nothing more to erase since {ada_receipt}" }
+
+    // Ada's receipt isn't given out for a name that only begins alike.
+    expect run_command("erase db {each("ad", "ada-2")}") == CommandResult {
+      exit_code: 1,
+      stdout: "refused: the store holds no value of that person's\n",
+    }
   })
 }
 
@@ -251,6 +257,7 @@ test "another run's erasure isn't confirmed while a transaction is open" with sc
 }
 
 test "whatever fails, an erasure happens whole or not at all" with scenarios {
+  set_time_limit(120s)
   with_store(each(Layout.all), () => {
     write_file("look", "{every_moment}\nreceipts")
     check_all_or_nothing("erase db ada", reads: ["run db look"])

@@ -135,5 +135,14 @@ test "whatever fails while an erasure from a random store is resumed, it's finis
 
 test "whatever fails while an erasure is resumed, it's finished" with scenarios {
   set_time_limit(120s)
-  resume_while_failing(1, :several_each, each(Stage.all))
+  resume_while_failing(each(1, wide_seed), :several_each, each(Stage.all))
+}
+
+const wide_seed: u32 = 32
+
+// If an edit to the random sessions breaks this, find another seed.
+test "the wide store's erasure takes several files, and several commits in one" with scenarios {
+  scenarios.run(lethe.main, autostart: false, () => {
+    expect Trial.new(wide_seed, :several_each).receipt.contains("7 log entries, 4 files")
+  })
 }
