@@ -22,44 +22,6 @@ pub unique type Store {
 // Whether every commit in memory is in a file.
 pub spec fn Store.is_in_step(self) -> Bool { @commit_files.size == @engine.history.now() }
 
-// Whether a file holds a version that erasing the person has to blank.
-spec fn is_due(history: History, commit_files: [Int], person: Name, file: Int) -> Bool {
-  any id in 0..history.versions.size {
-    must_erase(history.versions, id, person) and commit_files.get(history.moment_of(id) - 1) == file
-  }
-}
-
-spec fn is_rewritten(file: Int) -> Bool {
-  any LogFiles.rewrite(_, rewritten, _) returned _ { rewritten == file }
-}
-
-// Whether these files include every one that holds a version that erasing the person has to blank.
-spec fn covers(files: [Int], history: History, commit_files: [Int], person: Name) -> Bool {
-  every id in 0..history.versions.size {
-    if must_erase(history.versions, id, person) {
-      commit_files.get(history.moment_of(id) - 1) is some(file) and files.has(file)
-    }
-  }
-}
-
-// Whether each version that erasing the person has to blank is in a file that has been rewritten.
-spec fn has_rewritten_all(history: History, commit_files: [Int], person: Name) -> Bool {
-  every id in 0..history.versions.size {
-    if must_erase(history.versions, id, person) {
-      commit_files.get(history.moment_of(id) - 1) is some(file) and is_rewritten(file)
-    }
-  }
-}
-
-// If an entry is a commit, it's that moment's whole commit, with markers for just the person's
-// values.
-spec fn is_clean(written: Entry, was: History, person: Name) -> Bool {
-  :commit(commit) = written else return true
-  1 <= commit.moment <= was.now()
-    and commit.versions.size == was.committed_at(commit.moment).size
-    and is_blanked(commit.versions, was.size_at(commit.moment - 1), was, person)
-}
-
 pub type Erased = now(Receipt, stopped: List<Name>) | already(Receipt)
 
 // What the log's entries add up to.
@@ -173,7 +135,7 @@ pub fn Store.commit(edit self, session: Name) -> Size? {
       @commit_files.get(made - 1) == file
         and logged is :commit(commit)
         and commit.moment == made
-        and is_as_in(@engine.history, commit)
+        and matches_history(@engine.history, commit)
     }
   }
 
@@ -192,13 +154,13 @@ pub fn Store.erase(edit self, person: Name) -> Erased {
 
   // It rewrites every file that holds a version to blank before it confirms, and no other file.
   spec was = old @engine.history
-  spec homes = old @commit_files
+  spec commit_files = old @commit_files
   claim before LogFiles.append(_, logged) {
-    logged is :erasure_begun(_) or has_rewritten_all(was, homes, person)
+    logged is :erasure_begun(_) or has_rewritten_all(was, commit_files, person)
   }
 
-  claim if succeeds { has_rewritten_all(was, homes, person) }
-  claim before LogFiles.rewrite(_, file, _) { is_due(was, homes, person, file) }
+  claim if succeeds { has_rewritten_all(was, commit_files, person) }
+  claim before LogFiles.rewrite(_, file, _) { is_due(was, commit_files, person, file) }
 
   // In memory and in each commit that it writes back, those versions are blanked and no others.
   claim @engine.history.is_erasure_of(was, person)
@@ -221,7 +183,7 @@ pub fn Store.erase(edit self, person: Name) -> Erased {
 
   moments = moments_of(@engine.history, erasure.blanked)
   files = files_of(@commit_files, moments)
-  prove covers(files, was, homes, person)
+  prove covers(files, was, commit_files, person)
   receipt = Receipt {
     number: @receipts.size + 1,
     person,
@@ -255,7 +217,7 @@ fn Store.finish_erasure(edit self, take receipt: Receipt, files: [Int]) {
 
   // No commit is written back as the file had it.
   claim before entry.encode(written) {
-    if written is :commit(commit) { is_as_in(old @engine.history, commit) }
+    if written is :commit(commit) { matches_history(old @engine.history, commit) }
   }
 
   // Newest first, so that no copy on disk ever outlives its original. A history refuses those.
@@ -272,10 +234,6 @@ fn Store.finish_erasure(edit self, take receipt: Receipt, files: [Int]) {
   @log.refuse_strays()
   _ = @log.append(:erasure_confirmed(receipt.number))
   @receipts.push(receipt)
-}
-
-spec fn is_as_in(history: History, commit: Commit) -> Bool {
-  1 <= commit.moment <= history.now() and commit.versions == history.committed_at(commit.moment)
 }
 
 fn commit_entry(history: History, moment: Size) -> Entry {
@@ -306,4 +264,46 @@ fn files_of(commit_files: [Int], moments: [Size]) -> List<Int> {
   var files = moments.map(moment => commit_files[moment - 1])
   files.dedup()
   files
+}
+
+// Whether a file holds a version that erasing the person has to blank.
+spec fn is_due(history: History, commit_files: [Int], person: Name, file: Int) -> Bool {
+  any id in 0..history.versions.size {
+    must_erase(history.versions, id, person) and commit_files.get(history.moment_of(id) - 1) == file
+  }
+}
+
+spec fn is_rewritten(file: Int) -> Bool {
+  any LogFiles.rewrite(_, rewritten, _) returned _ { rewritten == file }
+}
+
+// Whether these files include every one that holds a version that erasing the person has to blank.
+spec fn covers(files: [Int], history: History, commit_files: [Int], person: Name) -> Bool {
+  every id in 0..history.versions.size {
+    if must_erase(history.versions, id, person) {
+      commit_files.get(history.moment_of(id) - 1) is some(file) and files.has(file)
+    }
+  }
+}
+
+// Whether each version that erasing the person has to blank is in a file that has been rewritten.
+spec fn has_rewritten_all(history: History, commit_files: [Int], person: Name) -> Bool {
+  every id in 0..history.versions.size {
+    if must_erase(history.versions, id, person) {
+      commit_files.get(history.moment_of(id) - 1) is some(file) and is_rewritten(file)
+    }
+  }
+}
+
+// If an entry is a commit, it's that moment's whole commit, with markers for just the person's
+// values.
+spec fn is_clean(written: Entry, was: History, person: Name) -> Bool {
+  :commit(commit) = written else return true
+  1 <= commit.moment <= was.now()
+    and commit.versions.size == was.committed_at(commit.moment).size
+    and is_blanked(commit.versions, was.size_at(commit.moment - 1), was, person)
+}
+
+spec fn matches_history(history: History, commit: Commit) -> Bool {
+  1 <= commit.moment <= history.now() and commit.versions == history.committed_at(commit.moment)
 }
