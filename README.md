@@ -53,23 +53,50 @@ rules.
 
 ## How sure it is
 **Proved,** of the history and sessions in memory:
+- A read finds the field's latest version at that moment, and none only if there is none. A
+  transaction reads its own last write, or else the moment at which it began, unless it names a moment.
+- A commit adds all of its writes as one new moment, or adds nothing, and leaves earlier moments as
+  they were. One that hasn't been stopped is refused exactly when one of the fields that it writes has
+  been committed since it began.
+- A copy holds the value that its session sees, and is linked to that version. A `set` or a `delete`
+  has no link. No later step changes a link, and the commit records it, so an erasure that reaches the
+  source reaches the copy.
 - An erasure blanks every value in the person's fields, and every value that's linked to one by a
-  chain of copies. It counts exactly those, and changes no other version.
+  chain of copies. Its receipt's count of versions is exactly those, and it changes no other version.
 - Afterwards none of the person's fields reads as a value at any moment, and every read of any field
   at any moment finds the same version as before.
 - An erasure stops exactly the transactions that have read a value that it blanks, or have written to
   the person's fields. A stopped one stays stopped until it ends, and its commit is refused and changes
   no history.
 
-**Proved,** of the order of writes: the store returns a commit only after its entry is synced. An
-erasure is logged before it rewrites a file, and is confirmed only after each file on its list is saved.
+These stop at the engine's calls. Parsing a script, passing each line to the right call and printing
+the answers, including `show`, `history` and `trace`, are only tested.
 
-**Checked on every call:** a copy holds its source's value, so an erased one can't be committed or
-loaded as a copy. Each time a store is opened, its checksums and order are checked, and that its blank
-markers add up to its receipts.
+**Proved,** of what the store writes:
+- It returns a commit only after its entry is synced, and notes the file that took it.
+- An erasure is logged before it rewrites a file. It's confirmed only after it has saved every file
+  that's noted for a version that it blanks, and it rewrites no other file.
+- Each commit that it writes back is whole, and has new markers for exactly those versions.
+- If replaying the log leaves an erasure unconfirmed, the store doesn't open until it has blanked the
+  values that are left and saved every file that's noted for them. Only then does it confirm the
+  erasure, with the receipt that was logged.
 
-**Only tested:** that copies are linked to the right source, that a read finds the right version,
-conflicts, which files an erasure lists and what it writes to them, the receipt's other counts,
-recovery, and all parsing and printing. Random interleaved sessions are compared with a separate model,
-including which values are in the files. Commits and erasures meet a simulated kill, power cut and disk
-failure at each file operation, and a real erasure from a million versions is killed twice.
+These stop at the calls to the disk, and don't say what a file holds. So it's only tested that opening
+a store replays every entry and notes the right file for it, that a rewrite saves each of the file's
+entries and nothing else, that entries read back as they were written, and that no value is left in a
+torn entry or a half-written file. So are what survives a crash, the order of the rewrites, and the
+receipt's other counts.
+
+**Checked each time a store is opened:** its checksums and order, that each copy holds its source's
+value or a marker, that its blank markers add up to its receipts, and that its folder has no other
+file. That last one is checked again before each confirmation.
+
+**How it's tested:**
+- Random interleaved sessions use every kind of line, on owners whose names begin alike, and are
+  compared with a separate model. At each receipt, every value is counted in the files. The log is cut
+  in four ways, from one entry in each file to one file in all.
+- Commits and erasures meet a simulated kill, power cut and disk failure at each file operation, in
+  each of those four layouts. So does an erasure from a store that has had others, and, in one layout,
+  the run that finishes an erasure that was killed at any of four stages. Random stores meet a sample
+  of those failures.
+- A real erasure from a million versions is killed twice.
