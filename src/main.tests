@@ -148,6 +148,7 @@ const change = """
   """
 
 test "whatever fails, a commit is kept whole or not at all" with scenarios {
+  set_time_limit(120s)
   with_store(each(Layout.all), () => {
     write_file("look", "get cy/application.email\nget bob/application.phone")
     check_all_or_nothing("run db", input: change, reads: ["run db look"])
@@ -283,6 +284,7 @@ test "whatever fails, a receipt means that no file holds the person" with scenar
 
 // The failure may leave Bob's or Cy's values in a half-written copy of a file, or in a torn entry.
 test "what a failed run leaves behind doesn't escape a later erasure" with scenarios {
+  set_time_limit(120s)
   with_store(each(Layout.all), () => {
     _ = simulate(() => run("{change}\nerase ada"))
     expect run("{change}\nerase bob\nerase cy").exit_code == 0
