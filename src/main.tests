@@ -140,6 +140,27 @@ test "a commit that's missing from the middle of the log is damage" with scenari
   })
 }
 
+type Edit = tabs_to_spaces | last_value_retyped
+
+test "an edited log is refused, and has every commit once the edit is undone" with scenarios {
+  with_store(:one_file, () => {
+    listing = run(every_moment)
+    log = disk.log_texts()[0]
+    (edited, line) = match each(Edit.all) {
+      :tabs_to_spaces => (log.replace("\t", " "), 1)
+      :last_value_retyped => (log.replace("lovelace", "byron"), 4)
+    }
+
+    write_file("db/000001.log", edited)
+    expect run("show")
+      == CommandResult { exit_code: 3, stderr: "lethe: \"000001.log\" is damaged at line {line}\n" }
+    expect disk.log_texts() == [edited]
+
+    write_file("db/000001.log", log)
+    expect run(every_moment) == listing
+  })
+}
+
 const change = """
   ann: begin
   ann: set cy/application.email "cy@example.org"
