@@ -36,6 +36,58 @@ test "damage to any byte of an earlier entry is reported" {
   expect decode(concat([first, encode(commit_of(2, "b"))])) fails BadLine { number: 1 }
 }
 
+// A run of bytes, which starts at `start` modulo the size of what it's in.
+data Span { start: u16, size: u8 }
+
+fn overwrite(edit bytes: [u8], span: Span, byte: u8) {
+  start = Int(span.start) % bytes.size
+  for at in start..min(start + Int(span.size), bytes.size) { bytes[at] = byte }
+}
+
+test "whatever a crash leaves of the last entry, just that one is left out" (
+  value: Text,
+  holes: List<Span>,
+  missing_at_end: u8,
+) {
+  (first, whole) = (encode(commit_of(1, "a")), encode(commit_of(2, value)))
+  var torn = copy whole.bytes
+  for hole in holes { overwrite(edit torn, hole, 0) }
+  torn.truncate(max(torn.size - Int(missing_at_end), 0))
+  if torn == whole.bytes { return }
+
+  expect decode(concat([first, torn]))
+    == Contents { entries: [commit_of(1, "a")], whole_size: first.size }
+}
+
+type NonZero = u8 where it != 0
+
+test "whatever is written over confirmed entries, none is left out" (
+  values: List<Text>,
+  changes: List<(Span, NonZero)>,
+) {
+  sound = (values + ["last"]).map(value => encode(commit_of(1, value))).join("").into_bytes()
+  var file = copy sound
+
+  // A changed line that has lost its newline too can't be told from one that was cut short.
+  for (span, byte) in changes { overwrite(edit file[..sound.size - 1], span, byte) }
+  first_change = List.filled_by(file.size, at => file[at] != sound[at]).find(true) else return
+
+  line = sound[..first_change].count(byte => byte == '\n') + 1
+  expect decode(file) fails BadLine { number: line }
+}
+
+test "damage to any byte of the last entry is reported" {
+  var last = encode(commit_of(2, "b")).into_bytes()
+  last[each(0..last.size)] ^= each(1, 0x20, 0x80)
+  expect decode(concat([encode(commit_of(1, "a")), last])) fails BadLine { number: 2 }
+}
+
+test "holes in two entries aren't taken for one crash" {
+  var line = encode(commit_of(1, "a")).into_bytes()
+  line[each(0..line.size - 1)] = 0
+  expect decode(concat([line, line])) fails BadLine { number: 1 }
+}
+
 test "an entry of an unknown kind isn't taken for a torn one" {
   body = `{"merge":1}`
   expect decode("{checksum(body)}\t{body}\n") fails BadLine { number: 1 }
