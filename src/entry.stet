@@ -25,11 +25,10 @@ pub fn encode(entry: Entry) -> Text {
   "{checksum(body)}\t{body}\n"
 }
 
-// Each entry is synced before the next is written, so a crash can tear only the last one. A bad
-// line that has another after it is damage.
+// A bad line is damage, unless a crash could have left it.
 pub fn decode(file: [u8]) -> Contents {
   var entries = List<Entry>(), at: Size = 0
-  while checked_body(file[at..]) is some(body) {
+  while file[at..].cut('\n') is (line, some(_)) and checked_body(line) is some(body) {
     // With a good checksum it isn't torn, so it mustn't be dropped. A newer release may have
     // written it.
     entry = json.decode_saved<Entry>(body) catch _ { fail BadLine { number: entries.size + 1 } }
@@ -37,14 +36,25 @@ pub fn decode(file: [u8]) -> Contents {
     at += checksum_size + body.size + 2
   }
 
-  after_start = file[min(at + checksum_size + 1, file.size)..]
-  if after_start.contains(entry_start) { fail BadLine { number: entries.size + 1 } }
+  if not could_be_torn(file[at..]) { fail BadLine { number: entries.size + 1 } }
   Contents { entries, whole_size: at }
 }
 
-// Returns the JSON of the first line, if the line is complete and matches its checksum.
-fn checked_body(bytes: [u8]) -> [u8]? {
-  (stated, some(body)) = bytes[..try bytes.find('\n')].cut('\t') else return none
+// Each entry is synced before the next is written, so a crash can tear only one. That one lacks its
+// end, or has holes, which read as zeros.
+fn could_be_torn(rest: [u8]) -> Bool {
+  last = rest.last() else return true
+  line = rest[..rest.size - 1]
+  after_start = rest[min(checksum_size + 1, rest.size)..]
+  if line.has('\n') or after_start.contains(entry_start) { return false }
+
+  has_its_end = last == '\n' or checked_body(line) is not none
+  not has_its_end or rest.has(0)
+}
+
+// Returns a line's JSON, if it matches its checksum.
+fn checked_body(line: [u8]) -> [u8]? {
+  (stated, some(body)) = line.cut('\t') else return none
   if stated == checksum(body).bytes { body } else { none }
 }
 
