@@ -375,6 +375,51 @@ test "a file that's replaced during a run is damage, and gets no receipt" with s
   })
 }
 
+test "a copy that's named like the next log file holds up the receipt" with scenarios {
+  with_store(:one_file, () => {
+    session = start_command("run db")
+    session.type_text("show at 0\n")
+    expect becomes_true(1s, () => session.stdout() == "moment 0\n")
+    write_file("db/000002.log", disk.log_texts()[0])
+    session.type_text("erase ada\n")
+    session.close_input()
+    expect (session.wait_for_exit(1m), session.stdout()) == (3, "moment 0\n")
+
+    remove_file("db/000002.log")
+    expect run("receipts").stdout == ada_receipt.replace("3 files", "1 file")
+  })
+}
+
+test "a receipt isn't repeated once the values are back in the folder" with scenarios {
+  with_store(() => {
+    backup = disk.log_texts()[0]
+    session = start_command("run db")
+    session.type_text("erase ada\n")
+    expect becomes_true(1s, () => session.stdout() == ada_receipt)
+    write_file(each("db/backup", "db/000001.log"), backup)
+    session.type_text("erase ada\n")
+    session.close_input()
+    expect (session.wait_for_exit(1m), session.stdout()) == (3, ada_receipt)
+  })
+}
+
+test "a commit that starts a new file isn't confirmed where it can't be read back" with scenarios {
+  with_store(() => {
+    session = start_command("run db")
+    session.type_text("show at 0\n")
+    expect becomes_true(1s, () => session.stdout() == "moment 0\n")
+    if each(true, false) {
+      write_file("db/000005.log", disk.log_texts()[0])
+    } else {
+      remove_file("db/000004.log")
+    }
+
+    session.type_text(change)
+    session.close_input()
+    expect (session.wait_for_exit(1m), session.stdout()) == (3, "moment 0\n")
+  })
+}
+
 test "an erasure and another run act as if one ran after the other" with scenarios {
   with_store(
     () => check_concurrent(
