@@ -152,6 +152,9 @@ pub fn Store.erase(edit self, person: Name) -> Erased {
   claim before LogFiles.rewrite(_, _, _) { LogFiles.append returned _ }
   claim if succeeds and result is :now(_, _) { Store.finish_erasure returned _ }
 
+  // No receipt is given, even a repeated one, unless the folder has been checked.
+  claim if succeeds { LogFiles.refuse_strays returned _ }
+
   // It rewrites every file that holds a version to blank before it confirms, and no other file.
   spec was = old @engine.history
   spec commit_files = old @commit_files

@@ -1,0 +1,64 @@
+// Changes a store's files behind the back of a run that has it open.
+import server/scenarios { becomes_true, remove_file, run_command, start_command, write_file }
+import ./disk { Layout }
+import ./main as lethe
+
+// Makes a store in which each of five commits has a value of Ada's, Bob's and Cy's.
+fn fill(layout: Layout) {
+  disk.create_store(layout)
+  var script = ""
+  for moment in 1..=5 {
+    sets = ["ada", "bob", "cy"].map(person => "ann: set {person}/note \"{person}'s {moment}\"\n")
+    script += "ann: begin\n{sets.join("")}ann: commit\n"
+  }
+
+  expect run_command("run db", input: script).exit_code == 0
+}
+
+fn log_path(index: Int) -> Text { "db/{(index + 1).zero_pad(6)}.log" }
+
+type Change =
+  | copy_to_next
+  | copy_to_backup
+  | put_back
+  | add_old_lines
+  | drop_a_line
+  | retype
+  | remove
+
+// The backups are from before an erasure that changed every file.
+fn tamper(change: Change, file: u8, backups: [Text]) {
+  texts = disk.log_texts()
+  index = Int(file) % texts.size
+  (path, text, backup) = (log_path(index), texts[index], backups[index % backups.size])
+  match change {
+    :copy_to_next => write_file(log_path(texts.size), backup)
+    :copy_to_backup => write_file("db/backup", backup)
+    :put_back => write_file(path, backup)
+    :add_old_lines => write_file(path, text + backup)
+    :drop_a_line => write_file(path, text.cut('\n').1 else panic("each file has an entry"))
+    :retype => write_file(path, text.replace("e", "E"))
+    :remove => remove_file(path)
+  }
+}
+
+test "whatever is done to a log during a run, no receipt is printed after it" (
+  layout: Layout,
+  change: Change,
+  file: u8,
+  is_repeat: Bool,
+) with scenarios {
+  scenarios.run(lethe.main, autostart: false, () => {
+    fill(layout)
+    backups = disk.log_texts()
+    session = start_command("run db")
+    session.type_text("erase ada\n")
+    expect becomes_true(1s, () => session.stdout().ends_with("stopped\n"))
+    first_receipt = session.stdout()
+
+    tamper(change, file, backups)
+    session.type_text(if is_repeat { "erase ada\n" } else { "erase bob\n" })
+    session.close_input()
+    expect session.wait_for_exit(1m) == 3 and session.stdout() == first_receipt
+  })
+}
