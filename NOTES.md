@@ -43,6 +43,8 @@ SPEC.md is a short brief, so these were decided here.
 - Every run saves a new copy of the last log file, so even reading needs that much room on the disk.
 - A store's files are private to their user. Any other file in its folder could be a copy, so the store
   won't open, or confirm an erasure, until it's moved out.
+- If something else changes a log file during a run, that run prints no more receipts for `erase`, even
+  for a repeated request.
 - A damaged store is refused and not repaired. But a last line that's cut short, or has zero bytes in
   it, looks like a crash, so it's dropped, with a message. The loss of whole entries or files from the
   very end of the log may not be noticed.

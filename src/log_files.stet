@@ -1,5 +1,6 @@
 // A store's folder: settings.json, and the log, which is cut into the files 000001.log, 000002.log
 // and so on. Only the last one grows.
+import crc
 import file_changes
 import file_trees
 import io
@@ -22,6 +23,7 @@ pub type Problem =
   | stray(name: Text)
   | missing(file: Int)
   | damaged(file: Int, line: Int)
+  | changed(file: Int)
   | miscounted
 
 pub Problem is Shown {
@@ -33,6 +35,7 @@ pub Problem is Shown {
       :stray(name) => "{name} isn't one of the store's files, so move it out of the folder"
       :missing(file) => "{file_name(file)} is missing"
       :damaged(file, line) => "{file_name(file)} is damaged at line {line}"
+      :changed(file) => "{file_name(file)} was changed by something else during this run"
       :miscounted =>
         "the blank markers don't match the receipts, as if an old file had been put back"
     }
@@ -43,11 +46,13 @@ pub Problem is Shown {
 pub unique type LogFiles {
   folder: Path,
   settings: Settings,
-  last_file: Int,
+  checksums: List<u32>,  // Each file's, as this run last read or wrote it.
   tail: io.Appender,
   lock: io.Lock,
 }
-  claim @tail.file.name == file_path(@folder, @last_file).display()
+  claim @tail.file.name == file_path(@folder, @checksums.size).display()
+
+fn LogFiles.last_file(self) -> Int { @checksums.size }
 
 // An entry that doesn't follow from the ones before it.
 pub data OutOfPlace {}
@@ -73,6 +78,7 @@ pub fn open(folder: Path, replay: fn(Int, Entry) fails OutOfPlace) -> LogFiles {
   io.sync(folder)
 
   file_count = count_files(folder)
+  var checksums = List<u32>()
   for file in 1..=file_count {
     bytes = io.read(file_path(folder, file))
     contents = decode_file(file, bytes, may_be_torn: file == file_count)
@@ -81,11 +87,12 @@ pub fn open(folder: Path, replay: fn(Int, Entry) fails OutOfPlace) -> LogFiles {
     }
 
     if file == file_count { renew_last_file(folder, file, bytes, contents.whole_size) }
+    checksums.push(checksum(bytes[..contents.whole_size]))
   }
 
-  last_file = max(file_count, 1)
-  tail = io.open_appender(file_path(folder, last_file))
-  LogFiles { folder, settings, last_file, tail, lock }
+  if checksums.is_empty() { checksums.push(checksum("")) }
+  tail = io.open_appender(file_path(folder, checksums.size))
+  LogFiles { folder, settings, checksums, tail, lock }
 }
 
 // Saves a new copy of the file without its torn end, which may hold values too. A cut and a sync
@@ -102,40 +109,62 @@ pub fn LogFiles.append(edit self, new_entry: Entry) -> Int {
   claim if succeeds { io.Appender.sync returned _ }
   claim before io.Appender.sync(_) { io.Appender.add returned _ }
   claim if succeeds { @tail.file.name == file_path(@folder, result).display() }
-  claim before io.Appender.add(_, line) { line == entry.encode(new_entry).bytes }
+  claim before io.Appender.add(_, added) { added == entry.encode(new_entry).bytes }
 
-  if @tail.size >= @settings.file_bytes {
-    @tail = io.open_appender(file_path(@folder, @last_file + 1))
-    @last_file += 1
-  }
+  if @tail.size >= @settings.file_bytes { @start_next_file() }
 
-  @tail.add(entry.encode(new_entry))
+  line = entry.encode(new_entry)
+  @tail.add(line)
   @tail.sync()
-  @last_file
+
+  file = @last_file()
+  @checksums[file - 1] = crc.crc32(@checksums[file - 1], line)
+  file
+}
+
+// An entry can be read back only if it follows the ones that this run knows of.
+fn LogFiles.start_next_file(edit self) {
+  _ = @read_unchanged(@last_file())
+  file = @last_file() + 1
+  next = io.open_appender(file_path(@folder, file))
+  if next.size > 0 { fail Problem.stray(file_name(file)) }
+  @tail = next
+  @checksums.push(checksum(""))
 }
 
 // Replaces each of a file's entries with what `revise` returns. After a crash the file is the old
 // one or the new one, and when this returns the new one is durable.
-pub fn LogFiles.rewrite(edit self, file: Int, revise: fn(Entry) -> Entry fails OutOfPlace) {
+pub fn LogFiles.rewrite(edit self, file: Int, revise: fn(Entry) -> Entry) {
   claim if succeeds { io.save returned _ }
   claim before io.save(saved, _, is_durable) {
     is_durable and saved.display() == file_path(old @folder, file).display()
   }
 
   path = file_path(@folder, file)
-  entries = decode_file(file, io.read(path), may_be_torn: false).entries
+  entries = decode_file(file, @read_unchanged(file), may_be_torn: false).entries
   var lines = ""
-  for index, found in entries {
-    revised = revise(found) catch _ { fail Problem.damaged(file, index + 1) }
-    lines += entry.encode(revised)
-  }
+  for found in entries { lines += entry.encode(revise(found)) }
 
   io.save(path, lines)
-  if file == @last_file { @tail = io.open_appender(path) }
+  @checksums[file - 1] = checksum(lines)
+  if file == @last_file() { @tail = io.open_appender(path) }
 }
 
-// Fails if someone has put another file in the folder since it was opened.
-pub fn LogFiles.refuse_strays(self) { _ = count_files(@folder) }
+// Fails if someone has added a file to the folder since it was opened, or has changed or removed
+// one of the log's.
+pub fn LogFiles.refuse_changes(self) {
+  file_count = count_files(@folder)
+  if file_count > @last_file() { fail Problem.stray(file_name(file_count)) }
+  for file in 1..=@last_file() { _ = @read_unchanged(file) }
+}
+
+fn LogFiles.read_unchanged(self, file: Int) -> List<u8> {
+  bytes = io.read(file_path(@folder, file))
+  if checksum(bytes) != @checksums[file - 1] { fail Problem.changed(file) }
+  bytes
+}
+
+fn checksum(bytes: [u8]) -> u32 { crc.crc32(0, bytes) }
 
 fn lock_folder(folder: Path) -> io.Lock {
   io.lock("{folder}/", lock_wait) catch io.Error { reason: :busy, .. } { fail Problem.in_use }

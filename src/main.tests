@@ -358,7 +358,7 @@ test "a copy of a file that's made during a run holds up the receipt" with scena
   })
 }
 
-test "a file that's replaced during a run is damage, and gets no receipt" with scenarios {
+test "a file that's replaced during a run is reported, and gets no receipt" with scenarios {
   with_store(() => {
     session = start_command("run db")
     session.type_text("show at 0\n")
@@ -371,7 +371,8 @@ test "a file that's replaced during a run is damage, and gets no receipt" with s
     session.type_text("erase ada\n")
 
     expect session.wait_for_exit(1m) == 3 and session.stdout() == "moment 0\n"
-    expect session.stderr() == "lethe: \"000002.log\" is damaged at line 1\n"
+    expect session.stderr()
+      == "lethe: \"000002.log\" was changed by something else during this run\n"
   })
 }
 

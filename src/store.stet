@@ -153,7 +153,7 @@ pub fn Store.erase(edit self, person: Name) -> Erased {
   claim if succeeds and result is :now(_, _) { Store.finish_erasure returned _ }
 
   // No receipt is given, even a repeated one, unless the folder has been checked.
-  claim if succeeds { LogFiles.refuse_strays returned _ }
+  claim if succeeds { LogFiles.refuse_changes returned _ }
 
   // It rewrites every file that holds a version to blank before it confirms, and no other file.
   spec was = old @engine.history
@@ -181,6 +181,7 @@ pub fn Store.erase(edit self, person: Name) -> Erased {
   erasure = @engine.erase(person)
   if erasure.blanked.is_empty() and erasure.stopped.is_empty() {
     earlier = @receipts.last_where(each => each.person == person) else fail Refusal.nothing_held
+    @log.refuse_changes()
     return :already(earlier)
   }
 
@@ -227,14 +228,11 @@ fn Store.finish_erasure(edit self, take receipt: Receipt, files: [Int]) {
   for file in reverse files {
     @log.rewrite(file, found => {
       :commit(commit) = found else return found
-
-      // Someone may have replaced the file since it was replayed.
-      if @commit_files.get(commit.moment - 1) != file { fail OutOfPlace {} }
       commit_entry(@engine.history, commit.moment)
     })
   }
 
-  @log.refuse_strays()
+  @log.refuse_changes()
   _ = @log.append(:erasure_confirmed(receipt.number))
   @receipts.push(receipt)
 }
