@@ -344,6 +344,28 @@ test "a file that's put back after an erasure is never read out" with scenarios 
   })
 }
 
+test "a killed erasure isn't confirmed in a store that's refused" with scenarios {
+  with_store(() => {
+    backup = disk.log_texts()[0]
+    expect run_command("erase db ada").exit_code == 0
+    sound = disk.log_texts()[0]
+    bob_receipt = run_command("erase db bob").stdout
+
+    // Bob's erasure was killed before it reached the first file, which is then swapped by mistake.
+    remove_file("db/000008.log")
+    write_file("db/000001.log", backup)
+    expect run("receipts").exit_code == 3
+
+    write_file("db/000001.log", sound)
+    expect run("receipts") == CommandResult {
+      stdout: ada_receipt + bob_receipt,
+      stderr: "finished erasure 2, which had been cut short\n",
+    }
+
+    expect count_files_containing("bob@example.org") == 0
+  })
+}
+
 test "a copy of a file that's made during a run holds up the receipt" with scenarios {
   with_store(() => {
     session = start_command("run db")
