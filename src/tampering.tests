@@ -1,5 +1,7 @@
-// Changes a store's files behind the back of a run that has it open.
-import server/scenarios { becomes_true, remove_file, run_command, start_command, write_file }
+// Changes a store's files behind its back, during a run or between two.
+import server/scenarios {
+  becomes_true, read_file, remove_file, run_command, start_command, write_file,
+}
 import ./disk { Layout }
 import ./main as lethe
 
@@ -36,7 +38,7 @@ fn tamper(change: Change, file: u8, backups: [Text]) {
     :copy_to_backup => write_file("db/backup", backup)
     :put_back => write_file(path, backup)
     :add_old_lines => write_file(path, text + backup)
-    :drop_a_line => write_file(path, text.cut('\n').1 else panic("each file has an entry"))
+    :drop_a_line => write_file(path, text.cut('\n').1 else "")
     :retype => write_file(path, text.replace("e", "E"))
     :remove => remove_file(path)
   }
@@ -60,5 +62,48 @@ test "whatever is done to a log during a run, no receipt is printed after it" (
     session.type_text(if is_repeat { "erase ada\n" } else { "erase bob\n" })
     session.close_input()
     expect session.wait_for_exit(1m) == 3 and session.stdout() == first_receipt
+  })
+}
+
+// What a kill has left for the next run to tidy.
+type Leftover = nothing | torn_end | unconfirmed_erasure | torn_confirmation
+
+// The log has to end with a confirmation.
+fn leave(leftover: Leftover) {
+  texts = disk.log_texts()
+  last = texts[texts.size - 1]
+  confirmation_start = (last.trim_end().find_last('\n') else -1) + 1
+  write_file(log_path(texts.size - 1), match leftover {
+    :nothing => last
+    :torn_end => last + "0123"
+    :unconfirmed_erasure => Text(last[..confirmation_start])
+    :torn_confirmation => Text(last.trim_end())
+  })
+}
+
+test "whatever is done to a log between runs, a run that refuses it leaves it alone" (
+  layout: Layout,
+  leftover: Leftover,
+  change: Change,
+  file: u8,
+) with scenarios {
+  scenarios.run(lethe.main, autostart: false, () => {
+    fill(layout)
+    backups = disk.log_texts()
+    expect run_command("run db", input: "erase ada\nerase bob").exit_code == 0
+    file_count = disk.log_texts().size
+    leave(leftover)
+    tamper(change, file, backups)
+
+    before = List.filled_by(file_count + 2, index => read_file(log_path(index)))
+    result = run_command("run db", input: "show")
+    if result.exit_code == 0 {
+      // Only a log that has lost its very end can pass for a sound one.
+      expect Int(file) % file_count == file_count - 1
+      expect change is :put_back | :drop_a_line | :retype | :remove
+    } else {
+      expect result.exit_code == 3 and result.stdout == ""
+      expect List.filled_by(before.size, index => read_file(log_path(index))) == before
+    }
   })
 }
