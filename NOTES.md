@@ -45,6 +45,6 @@ SPEC.md is a short brief, so these were decided here.
   won't open, or confirm an erasure, until it's moved out.
 - If something else changes a log file during a run, that run prints no more receipts for `erase`, even
   for a repeated request.
-- A damaged store is refused and not repaired. But a last line that's cut short, or has zero bytes in
-  it, looks like a crash, so it's dropped, with a message. The loss of whole entries or files from the
-  very end of the log may not be noticed.
+- A damaged store is refused, and its log is left as it was. But a last line that's cut short, or has
+  zero bytes in it, looks like a crash, so it's dropped, with a message. The loss of whole entries or
+  files from the very end of the log may not be noticed.

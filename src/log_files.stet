@@ -42,6 +42,16 @@ pub Problem is Shown {
   }
 }
 
+// A log that has been read, and is still as it was found. It keeps other runs out.
+pub unique type FoundLog {
+  folder: Path,
+  settings: Settings,
+  checksums: List<u32>,  // Each file's, without any torn end.
+  last_entries: List<u8>,
+  is_torn: Bool,
+  lock: io.Lock,
+}
+
 // An open log, which keeps other runs out. After any failure, drop it and open it again.
 pub unique type LogFiles {
   folder: Path,
@@ -68,7 +78,7 @@ pub fn create(folder: Path, file_bytes: FileBytes) {
 }
 
 // Passes each entry to `replay`, oldest first, with the number of its file.
-pub fn open(folder: Path, replay: fn(Int, Entry) fails OutOfPlace) -> LogFiles {
+pub fn read_log(folder: Path, replay: fn(Int, Entry) fails OutOfPlace) -> FoundLog {
   settings = read_settings(folder)
   lock = lock_folder(folder)
 
@@ -78,30 +88,35 @@ pub fn open(folder: Path, replay: fn(Int, Entry) fails OutOfPlace) -> LogFiles {
   io.sync(folder)
 
   file_count = count_files(folder)
-  var checksums = List<u32>()
+  var checksums = List<u32>(), last_entries = List<u8>(), is_torn = false
   for file in 1..=file_count {
-    bytes = io.read(file_path(folder, file))
+    var bytes = io.read(file_path(folder, file))
     contents = decode_file(file, bytes, may_be_torn: file == file_count)
     for index, each_entry in contents.entries {
       replay(file, each_entry) catch _ { fail Problem.damaged(file, index + 1) }
     }
 
-    if file == file_count { renew_last_file(folder, file, bytes, contents.whole_size) }
-    checksums.push(checksum(bytes[..contents.whole_size]))
+    is_torn = contents.whole_size < bytes.size
+    bytes.truncate(contents.whole_size)
+    checksums.push(checksum(bytes))
+    if file == file_count { last_entries = bytes }
   }
 
-  if checksums.is_empty() { checksums.push(checksum("")) }
-  tail = io.open_appender(file_path(folder, checksums.size))
-  LogFiles { folder, settings, checksums, tail, lock }
+  if file_count == 0 { checksums.push(checksum("")) }
+  FoundLog { folder, settings, checksums, last_entries, is_torn, lock }
 }
 
-// Saves a new copy of the file without its torn end, which may hold values too. A cut and a sync
-// wouldn't do: an entry whose sync once failed reads back whole, and no later sync saves it.
-fn renew_last_file(folder: Path, file: Int, bytes: [u8], whole_size: Size) {
-  io.save(file_path(folder, file), bytes[..whole_size])
-  if whole_size < bytes.size {
-    Log.line("dropped an unfinished entry from the end of {file_name(file)}")
+// Saves a new copy of the last file without its torn end, which may hold values too. A cut and a
+// sync wouldn't do: an entry whose sync once failed reads back whole, and no later sync saves it.
+pub fn FoundLog.open(take self) -> LogFiles {
+  FoundLog { folder, settings, checksums, last_entries, is_torn, lock } = take self
+  path = file_path(folder, checksums.size)
+  io.save(path, last_entries)
+  if is_torn {
+    Log.line("dropped an unfinished entry from the end of {file_name(checksums.size)}")
   }
+
+  LogFiles { folder, settings, checksums, tail: io.open_appender(path), lock }
 }
 
 // Returns the number of the entry's file, once the entry is durable.

@@ -11,13 +11,13 @@ fn commit_at(moment: Size) -> Entry {
 // Makes a log of five entries, two to a file.
 fn fill() {
   create("db", entry.encode(commit_at(1)).size + 1)
-  var log = open("db", (_, _) => {})
+  var log = read_log("db", (_, _) => {}).open()
   for moment in 1..=5 { expect log.append(commit_at(moment)) == (moment + 1) / 2 }
 }
 
 fn replayed() -> List<(Int, Entry)> {
   var seen = List<(Int, Entry)>()
-  _ = open("db", (file, found) => seen.push((file, found)))
+  _ = read_log("db", (file, found) => seen.push((file, found))).open()
   seen
 }
 
@@ -70,7 +70,7 @@ test "a file that isn't the store's is refused" {
 
 test "one run has the log at a time" {
   fill()
-  _first = open("db", (_, _) => {})
+  _first = read_log("db", (_, _) => {}).open()
   expect replayed() fails Problem.in_use
 }
 

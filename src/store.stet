@@ -7,7 +7,7 @@ import ./engine { Engine }
 import ./entry { Commit, Entry }
 import ./field { Name }
 import ./history { History, VersionId, is_blanked, must_erase }
-import ./log_files { LogFiles, OutOfPlace, Problem }
+import ./log_files { FoundLog, LogFiles, OutOfPlace, Problem }
 import ./receipt { Receipt }
 import ./transaction { Refusal }
 
@@ -37,12 +37,12 @@ pub fn open(folder: Path) -> Store {
   claim if succeeds { result.is_in_step() and recover returned _ }
 
   var replay = Replay { history: History.new() }
-  log = log_files.open(folder, (file, found) => replay.apply(file, found))
+  log = log_files.read_log(folder, (file, found) => replay.apply(file, found))
   recover(replay, log)
 }
 
 // Makes a store of what was replayed, once any erasure that was cut short has been finished.
-fn recover(take replay: Replay, take log: LogFiles) -> Store {
+fn recover(take replay: Replay, take log: FoundLog) -> Store {
   spec was = old replay
   claim if succeeds { result.is_in_step() }
 
@@ -66,9 +66,10 @@ fn recover(take replay: Replay, take log: LogFiles) -> Store {
   }
 
   left_to_blank = replay.blank_the_rest()
+  if not replay.markers_match_receipts() { fail Problem.miscounted }
 
   Replay { history, commit_files, receipts, unconfirmed } = take replay
-  var store = Store { engine: Engine.new(history), receipts, commit_files, log }
+  var store = Store { engine: Engine.new(history), receipts, commit_files, log: log.open() }
   if unconfirmed is some(receipt) {
     moments = moments_of(store.engine.history, left_to_blank)
     files = files_of(store.commit_files, moments)
@@ -77,9 +78,6 @@ fn recover(take replay: Replay, take log: LogFiles) -> Store {
     Log.line("finished erasure {receipt.number}, which had been cut short")
   }
 
-  // This notices a file that was put back from before an erasure, with the values in it.
-  markers = store.engine.history.versions.count(version => version.content is :erased)
-  if markers != store.receipts.sum(receipt => receipt.versions) { fail Problem.miscounted }
   store
 }
 
@@ -120,6 +118,12 @@ fn Replay.apply(edit self, file: Int, found: Entry) {
 // Blanks, in memory, the versions that an unconfirmed erasure hadn't reached, and returns them.
 fn Replay.blank_the_rest(edit self) -> List<VersionId> {
   if @unconfirmed is some(receipt) { @history.erase(receipt.person) } else { [] }
+}
+
+// This notices a file that was put back from before an erasure, with the values in it.
+fn Replay.markers_match_receipts(self) -> Bool {
+  @history.versions.count(version => version.content is :erased)
+    == @receipts.sum(receipt => receipt.versions) + (@unconfirmed?.versions else 0)
 }
 
 // Returns the new moment once it's durable, or none if the transaction wrote nothing.
