@@ -38,6 +38,23 @@ pub type Engine { pub readonly history: History, sessions: Map<Name, Session> = 
       }
     }
   }
+  // No step makes a transaction forget a read, and only `get` and `copy` count as reads.
+  claim every method {
+    every name, session in old @sessions {
+      if session is :open(was) and @sessions.get(name) is some(:open(now)) {
+        every id in was.values_read { now.values_read.has(id) }
+      }
+    }
+  }
+  claim every method except [get, copy_value] {
+    every name, session in @sessions {
+      if session is :open(now) {
+        every id in now.values_read {
+          (old @sessions).get(name) is some(:open(was)) and was.values_read.has(id)
+        }
+      }
+    }
+  }
   claim every method except [commit, erase] { identical(@history, old @history) }
   // Only ending a stopped transaction frees its session.
   claim every method except [commit, abort] {
@@ -60,7 +77,33 @@ pub spec fn Engine.added_write(self, earlier: Engine, session: Name) -> Write? {
   if writes == (try earlier.transaction(session)).writes + [added] { added } else { none }
 }
 
+// Whether every session but this one is as it was in an earlier state.
+pub spec fn Engine.keeps_others(self, earlier: Engine, session: Name) -> Bool {
+  every other: Name {
+    other == session or identical(@sessions.get(other), earlier.sessions.get(other))
+  }
+}
+
+// Whether a session has read nothing since an earlier state, but for the version that it saw in
+// this field.
+pub spec fn Engine.has_read_only(
+  self,
+  earlier: Engine,
+  session: Name,
+  field: Field,
+  at: Size?,
+) -> Bool {
+  if @transaction(session) is some(now) {
+    earlier.transaction(session) is some(was) and every id in now.values_read {
+      was.values_read.has(id) or was.sees(@history, field, at, :committed(id))
+    }
+  }
+}
+
 pub fn Engine.begin(edit self, session: Name) {
+  claim @keeps_others(old self, session)
+  claim fails == (old @sessions).has(session)
+
   claim if succeeds {
     @transaction(session) is some(begun)
       and begun.snapshot == @history.now()
@@ -72,6 +115,8 @@ pub fn Engine.begin(edit self, session: Name) {
 }
 
 pub fn Engine.get(edit self, session: Name, field: Field, at: Size? = none) -> Content? {
+  claim @keeps_others(old self, session) and @has_read_only(old self, session, field, at)
+
   claim every place: Place? {
     if (old self).transaction(session) is some(was) and was.sees(@history, field, at, place) {
       succeeds
@@ -86,6 +131,9 @@ pub fn Engine.get(edit self, session: Name, field: Field, at: Size? = none) -> C
 }
 
 pub fn Engine.set(edit self, session: Name, take field: Field, take value: Text) {
+  claim @keeps_others(old self, session)
+  claim succeeds == ((old self).transaction(session) is not none)
+
   claim if succeeds {
     @added_write(old self, session)
       == Write { field: old field, content: :value(old value), source: none }
@@ -96,6 +144,9 @@ pub fn Engine.set(edit self, session: Name, take field: Field, take value: Text)
 }
 
 pub fn Engine.delete(edit self, session: Name, take field: Field) {
+  claim @keeps_others(old self, session)
+  claim succeeds == ((old self).transaction(session) is not none)
+
   claim if succeeds {
     @added_write(old self, session) == Write { field: old field, content: :deleted, source: none }
   }
@@ -105,6 +156,8 @@ pub fn Engine.delete(edit self, session: Name, take field: Field) {
 }
 
 pub fn Engine.copy_value(edit self, session: Name, from: Field, at: Size?, take to: Field) {
+  claim @keeps_others(old self, session) and @has_read_only(old self, session, from, at)
+
   // It adds one write, which is linked to the version that the session sees.
   claim if succeeds {
     (old self).transaction(session) is some(was)
@@ -151,6 +204,8 @@ pub spec fn records(versions: [Version], first_id: Size, writes: [Write]) -> Boo
 
 // Ends the transaction. Returns the new moment, or none if there was nothing to write.
 pub fn Engine.commit(edit self, session: Name) -> Size? {
+  claim @keeps_others(old self, session) and not @sessions.has(session)
+
   claim if (old @sessions).get(session) is some(:stopped) {
     fails Refusal.stopped and identical(@history, old @history)
   }
@@ -201,6 +256,8 @@ pub fn Engine.commit(edit self, session: Name) -> Size? {
 }
 
 pub fn Engine.abort(edit self, session: Name) {
+  claim @keeps_others(old self, session) and not @sessions.has(session)
+
   if @sessions.swap_remove(session) is none { fail Refusal.not_open }
 }
 
@@ -217,6 +274,11 @@ pub fn Engine.erase(edit self, person: Name) -> Erasure {
     } else {
       @sessions.get(name) is some(now) and identical(now, session)
     }
+  }
+
+  // A session is named if this erasure stopped it, and not otherwise.
+  claim every name, session in old @sessions {
+    result.stopped.has(name) == (session is :open(_) and @sessions.get(name) is some(:stopped))
   }
 
   blanked = @history.erase(person)
