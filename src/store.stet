@@ -182,6 +182,11 @@ pub fn Store.erase(edit self, person: Name) -> Erased {
       and any LogFiles.append(_, logged) returned _ { logged == :erasure_begun(issued) }
   }
 
+  // A repeated receipt is that person's own.
+  claim if succeeds and result is :already(repeated) {
+    repeated.person == person and @receipts.has(repeated)
+  }
+
   erasure = @engine.erase(person)
   if erasure.blanked.is_empty() and erasure.stopped.is_empty() {
     earlier = @receipts.last_where(each => each.person == person) else fail Refusal.nothing_held
@@ -210,6 +215,11 @@ pub fn Store.erase(edit self, person: Name) -> Erased {
 // Brings these files in line with the history, which has its markers already.
 fn Store.finish_erasure(edit self, take receipt: Receipt, files: [Int]) {
   claim if succeeds { LogFiles.append returned _ }
+
+  // All that it logs is this erasure's confirmation, once the folder has been checked.
+  claim before LogFiles.append(_, logged) {
+    logged == :erasure_confirmed((old receipt).number) and LogFiles.refuse_changes returned _
+  }
 
   // The confirmation is logged only when every one of the files has been rewritten.
   claim before LogFiles.append(_, _) {
