@@ -15,6 +15,16 @@ SPEC.md is a short brief, so these were decided here.
   erasure.
 - **Can a transaction outlive its run?** No. One run has the store at a time, and its script
   interleaves any number of sessions. So an erasure knows of every open transaction.
+- **Should a store notice that the end of its log has gone?** It doesn't. If the last file is removed,
+  cut short, zeroed at its end or restored from a backup, the store can open as it was earlier. That
+  loses confirmed commits, and a backup from before an erasure brings the person back, with no receipt.
+  A count of entries in another file would notice, unless that was restored too. It would cost two
+  more syncs for each commit, and change the format. Until then, erase again after any restore.
+- **Should a script's last line need a newline?** It doesn't. So if the program that's feeding a run
+  dies partway through `erase c1042`, `c104` can be erased. Requiring one would refuse some scripts
+  that were written by hand.
+- **Is a hard link to a log file part of the store?** No. It counts as a backup, and keeps the old
+  values. The alternative is to hold up the receipt until the link is removed.
 
 ## Rules that must always hold
 1. Once an erasure is confirmed, no file of the store and no past moment holds the person's values
@@ -46,5 +56,6 @@ SPEC.md is a short brief, so these were decided here.
 - If something else changes a log file during a run, that run prints no more receipts for `erase`, even
   for a repeated request.
 - A damaged store is refused, and its log is left as it was. But a last line that's cut short, or has
-  zero bytes in it, looks like a crash, so it's dropped, with a message. The loss of whole entries or
-  files from the very end of the log may not be noticed.
+  zero bytes in it, looks like a crash, so it's dropped, with a message. On a file system that
+  shows old bytes after a power cut, a torn line may be refused, and has to be removed by hand.
+- Half of a surrogate pair in a value, such as `"\ud800"`, is stored as U+FFFD.

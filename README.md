@@ -39,17 +39,19 @@ counting from 1. A line that begins with `#` is a comment.
 | `receipts` | Prints every receipt |
 
 The exit code is 1 if anything was refused or left uncommitted, 2 for a mistake in the command line or
-the script, and 3 if the store is damaged, in use or can't be written.
+the script, and 3 if the store is damaged, in use or can't be written. If the output can't be written,
+the script may stop partway, with 141 for a closed pipe and otherwise 101.
 
 ## The files
 A store is a folder with a log in numbered files, of about `init --file-bytes N` each. An entry is one
-line of checksummed JSON, so `grep` can confirm that a value is gone. An erasure rewrites only the
-files that it has to. A run holds the whole history in memory: a million versions take about 300 MB,
-and about a second to open and erase from.
+line of checksummed JSON, so `grep -F` can confirm that a value is gone, if you spell it as `get`
+prints it. An erasure rewrites only the files that it has to. A run holds the whole history in memory:
+a million versions take about 300 MB, or twice that in a single commit, and about a second to open and
+erase from.
 
 An erasure doesn't reach backups, scripts, printed output, a value that someone typed again by hand,
-or disk blocks that the file system has freed. Names of owners and fields stay. NOTES.md has the finer
-rules.
+or disk blocks that the file system has freed. Names of owners and fields stay. Restoring a backup,
+even of just the last log file, can undo an erasure without warning. NOTES.md has the finer rules.
 
 ## How sure it is
 **Proved,** of the history and sessions in memory:
@@ -68,6 +70,8 @@ rules.
 - An erasure stops exactly the transactions that have read a value that it blanks, or have written to
   the person's fields. A stopped one stays stopped until it ends, and its commit is refused and changes
   no history.
+- Only `get` and `copy` count as reads, and none is forgotten until its transaction ends. No step of one
+  session changes another's transaction.
 
 These stop at the engine's calls. Parsing a script, passing each line to the right call and printing
 the answers, including `show`, `history` and `trace`, are only tested.
@@ -80,6 +84,8 @@ the answers, including `show`, `history` and `trace`, are only tested.
 - If replaying the log leaves an erasure unconfirmed, the store doesn't open until it has blanked the
   values that are left and saved every file that's noted for them. Only then does it confirm the
   erasure, with the receipt that was logged.
+- `erase` gives no receipt until the check of the folder has passed, and a repeated receipt is that
+  person's own. What the check notices is only tested.
 
 These stop at the calls to the disk, and don't say what a file holds. So it's only tested that opening
 a store replays every entry and notes the right file for it, that a rewrite saves each of the file's
@@ -89,7 +95,8 @@ receipt's other counts.
 
 **Checked each time a store is opened:** its checksums and order, that each copy holds its source's
 value or a marker, that its blank markers add up to its receipts, and that its folder has no other
-file. That last one is checked again before each confirmation.
+file. **Before each confirmation,** even a repeated one, the folder is checked again for other files,
+and each log file against the checksum that it had when this run last read or wrote it.
 
 **How it's tested:**
 - Random interleaved sessions use every kind of line, on owners whose names begin alike, and are
@@ -99,4 +106,6 @@ file. That last one is checked again before each confirmation.
   each of those four layouts. So does an erasure from a store that has had others, and, in one layout,
   the run that finishes an erasure that was killed at any of four stages. Random stores meet a sample
   of those failures.
+- Entries are damaged and torn at random. Log files are copied, edited, removed and put back, during a
+  run and between runs.
 - A real erasure from a million versions is killed twice.

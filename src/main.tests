@@ -332,7 +332,7 @@ test "a killed erasure is finished before the next read" with scenarios {
   })
 }
 
-test "a file that's put back after an erasure is never read out" with scenarios {
+test "an earlier file that's put back after an erasure is never read out" with scenarios {
   with_store(() => {
     name = "db/00000{each(1, 2, 4)}.log"
     backup = read_file(name) else panic("the intake wrote it")
