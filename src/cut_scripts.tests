@@ -43,3 +43,60 @@ test "an erase line with no newline erases nobody, and earlier commits stay" wit
     expect run_from(source, "receipts\nerase c1042\nshow") == CommandResult { stdout }
   })
 }
+
+// Wherever one of these names is cut, what's left is another of them.
+type Person = c | c1 | c10 | c104 | c1042
+
+table Style | before: Str | after: Str {
+  plain     | ""          | "\n"
+  windows   | ""          | "\r\n"
+  padded    | " \t"       | "  \n"
+  comment   | "# "        | "\n"
+}
+
+type Line { person: Person, style: Style }
+
+fn Line.text(self) -> Text { "{@style.before}erase {@person.name}{@style.after}" }
+
+const byte_order_mark = "\u{feff}"
+
+fn script_of(lines: [Line], has_mark: Bool) -> List<u8> {
+  concat([if has_mark { byte_order_mark } else { "" }, lines.map(line => line.text()).join("")])
+}
+
+// Runs the first `size` bytes of a script, which have to erase just those whose lines are whole.
+fn check_cut(source: Source, lines: [Line], has_mark: Bool, size: Int) {
+  scenarios.run(lethe.main, autostart: false, () => {
+    disk.create_store(:one_file)
+    sets = Person.all.map(person => "s: set {person.name}/name \"kept\"\n")
+    expect run_from(source, "s: begin\n{sets.join("")}s: commit").exit_code == 0
+    _ = run_from(source, script_of(lines, has_mark)[..size])
+
+    var erased = List<Person>()
+    for index, line in lines {
+      is_whole = script_of(lines[..index + 1], has_mark).size <= size
+      if is_whole and line.style is not :comment { erased.push(line.person) }
+    }
+
+    listing = run_from(source, "show").stdout
+    for person in Person.all {
+      content = if erased.has(person) { "[erased]" } else { `"kept"` }
+      expect listing.contains("  {person.name}/name = {content}\n")
+    }
+  })
+}
+
+test "a random script that's cut erases just those whose lines are whole" (
+  source: Source,
+  lines: List<Line>,
+  has_mark: Bool,
+  cut: u16,
+) with scenarios {
+  check_cut(source, lines, has_mark, Int(cut) % (script_of(lines, has_mark).size + 1))
+}
+
+test "a line that's cut at any byte erases nobody" with scenarios {
+  lines = [Line { person: :c1042, style: each(Style.all) }]
+  has_mark = each(false, true)
+  check_cut(each(Source.all), lines, has_mark, each(0..=script_of(lines, has_mark).size))
+}
