@@ -20,9 +20,6 @@ SPEC.md is a short brief, so these were decided here.
   loses confirmed commits, and a backup from before an erasure brings the person back, with no receipt.
   A count of entries in another file would notice, unless that was restored too. It would cost two
   more syncs for each commit, and change the format. Until then, erase again after any restore.
-- **Should a script's last line need a newline?** It doesn't. So if the program that's feeding a run
-  dies partway through `erase c1042`, `c104` can be erased. Requiring one would refuse some scripts
-  that were written by hand.
 - **Is a hard link to a log file part of the store?** No. It counts as a backup, and keeps the old
   values. The alternative is to hold up the receipt until the link is removed.
 
@@ -34,6 +31,7 @@ SPEC.md is a short brief, so these were decided here.
 4. An erasure that was cut short is finished before anyone reads the store again.
 5. The receipt counts exactly what was removed, however often the erasure was cut short.
 6. A confirmed commit is never lost, and no commit is ever half kept.
+7. No script that's cut short, at any byte, erases someone whom the whole script wouldn't have erased.
 
 ## Other rules
 - A refused line is reported, and the script goes on. A mistake in a line ends the script, and drops its

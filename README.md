@@ -38,6 +38,9 @@ counting from 1. A line that begins with `#` is a comment.
 | `erase PERSON` | Erases, and prints the receipt, which is the confirmation |
 | `receipts` | Prints every receipt |
 
+An `erase` line with no newline after it is a mistake, since it may have been cut short. Any other last
+line can do without one.
+
 The exit code is 1 if anything was refused or left uncommitted, 2 for a mistake in the command line or
 the script, and 3 if the store is damaged, in use or can't be written. If the output can't be written,
 the script may stop partway, with 141 for a closed pipe and otherwise 101.

@@ -41,6 +41,11 @@ test "an erase line with no newline erases nobody, and earlier commits stay" wit
 
       """
     expect run_from(source, "receipts\nerase c1042\nshow") == CommandResult { stdout }
+
+    // Nor does it get a receipt repeated.
+    repeat = run_from(source, "get c104/name\nerase c1042")
+    expect (repeat.exit_code, repeat.stdout) == (2, "c104/name = \"Bo Marsh\"\n")
+    expect repeat.stderr.contains("line 2: expected a newline")
   })
 }
 

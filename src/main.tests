@@ -307,8 +307,8 @@ test "whatever fails, a receipt means that no file holds the person" with scenar
 test "what a failed run leaves behind doesn't escape a later erasure" with scenarios {
   set_time_limit(120s)
   with_store(each(Layout.all), () => {
-    _ = simulate(() => run("{change}\nerase ada"))
-    expect run("{change}\nerase bob\nerase cy").exit_code == 0
+    _ = simulate(() => run("{change}\nerase ada\n"))
+    expect run("{change}\nerase bob\nerase cy\n").exit_code == 0
     expect count_files_containing("bob@example") + count_files_containing("cy@example") == 0
   })
 }

@@ -32,10 +32,14 @@ pub table Mistake | message: Str {
   bad_field       | "expected a field in lower case, such as ada/application.email"
   bad_moment      | "expected a moment, such as 3"
   bad_value       | "expected one value in double quotes, written as in JSON"
+  no_newline      | "expected a newline after `erase PERSON`, which may be cut short"
 }
 
-// Returns none for a blank line or a comment.
+// Takes a line with its newline. Returns none for a blank line or a comment.
 pub fn parse(bytes: [u8]) -> Command? {
+  // Half of a name may be someone else's, and an erasure can't be undone.
+  claim if succeeds and result is some(:erase(_)) { bytes.last() == '\n' }
+
   line = (bytes.utf8() else fail Mistake.not_utf8).trim()
   if line.is_empty() or line.starts_with("#") { return none }
 
@@ -46,6 +50,7 @@ pub fn parse(bytes: [u8]) -> Command? {
     return :step(name_in(session), parse_step(words[1..], quoted))
   }
 
+  if words is ["erase", ..] and not bytes.ends_with("\n") { fail Mistake.no_newline }
   if not quoted.is_empty() { fail Mistake.unknown }
   match words {
     ["get", ..] => :get(lookup_in(words[1..]))

@@ -29,6 +29,12 @@ test "mistakes" {
   expect parse("ann: set a/b {each("", "c", `"c`, `"c" d`, `c "d"`)}") fails :bad_value
 }
 
+test "an erase line needs its newline" {
+  expect parse("erase ada{each("\n", "\r\n")}") == :erase("ada")
+  expect parse(each("erase", "erase ", "erase ada", " erase ada ", "erase ada\r")) fails :no_newline
+  expect parse("erase: begin") == :step("erase", :begin)
+}
+
 table Word   | text: Str {
   session    | "ann:"
   get        | "get"

@@ -90,7 +90,7 @@ test "whatever is done to a log between runs, a run that refuses it leaves it al
   scenarios.run(lethe.main, autostart: false, () => {
     fill(layout)
     backups = disk.log_texts()
-    expect run_command("run db", input: "erase ada\nerase bob").exit_code == 0
+    expect run_command("run db", input: "erase ada\nerase bob\n").exit_code == 0
     file_count = disk.log_texts().size
     leave(leftover)
     tamper(change, file, backups)
