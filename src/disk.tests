@@ -13,10 +13,12 @@ pub fn create_store(layout: Layout) {
   expect run_command("init db --file-bytes {layout.file_bytes}") == CommandResult {}
 }
 
+pub fn log_path(index: Int) -> Text { "db/{(index + 1).zero_pad(6)}.log" }
+
 // Returns the text of each log file, oldest first.
 pub fn log_texts() -> List<Text> {
   var texts = List<Text>()
-  while read_file("db/{(texts.size + 1).zero_pad(6)}.log") is some(text) { texts.push(text) }
+  while read_file(log_path(texts.size)) is some(text) { texts.push(text) }
   texts
 }
 

@@ -1,6 +1,8 @@
 // Takes a store's log back in time between runs, by removing its files or putting old ones back.
-import server/scenarios { CommandResult, remove_file, run_command }
-import ./disk { Layout }
+import server/scenarios {
+  CommandResult, power_loss, read_file, remove_file, run_command, write_file,
+}
+import ./disk { Layout, log_path }
 import ./main as lethe
 
 fn with_empty_store(layout: Layout, scene: fn()) {
@@ -28,5 +30,110 @@ test "a store that has lost its last file, or all of them, is refused" with scen
     remove_file("db/000002.log")
     remove_file("db/000001.log")
     expect run("show") == missing(1)
+  })
+}
+
+type Person = ada | bob | cy
+type Step = commit(Person) | copy_name(from: Person, to: Person) | erase(Person)
+type Steps = List<Step> where it.size <= 8
+
+fn Step.script(self) -> Text {
+  match self {
+    :commit(person) => commit_of(person.name)
+    :copy_name(from, to) => "s: begin\ns: copy {from.name}/name to {to.name}/name\ns: commit\n"
+    :erase(person) => "erase {person.name}\n"
+  }
+}
+
+// A step may be refused, but the store mustn't fail.
+fn play(steps: [Step]) {
+  expect run(steps.map(step => step.script()).join("")).stderr == ""
+}
+
+// Leaves the folder as the first release did, with nothing but the log to say how far the log goes.
+fn make_first_release(layout: Layout) {
+  write_file("db/settings.json", "\{\"file_bytes\":{layout.file_bytes}}")
+}
+
+// Each file's text, or none if it's gone.
+type Files = List<Text?>
+
+fn read_files(count: Size) -> Files { List.filled_by(count, index => read_file(log_path(index))) }
+
+fn write_files(files: Files) {
+  for index, file in files {
+    if file is some(text) {
+      write_file(log_path(index), text)
+    } else {
+      remove_file(log_path(index))
+    }
+  }
+}
+
+const survey = "show\nreceipts\nhistory ada/name\nhistory bob/name\nhistory cy/name"
+
+// Returns the refusal of a log with these files, which has to leave them alone. With the right
+// files back, the store has to open.
+fn refusal_of(files: Files) -> CommandResult {
+  right_files = read_files(files.size)
+  settings = read_file("db/settings.json")
+  write_files(files)
+  refusal = run(survey)
+  expect refusal.exit_code == 3 and refusal.stdout == ""
+  expect run_command("erase db ada") == refusal
+  expect read_files(files.size) == files and read_file("db/settings.json") == settings
+
+  write_files(right_files)
+  expect run(survey).exit_code == 0
+  refusal
+}
+
+test "whichever files are removed, the first of them is named" (
+  layout: Layout,
+  steps: Steps,
+  is_first_release: Bool,
+  first: u8,
+  kept_after: List<Bool>,
+) with scenarios {
+  with_empty_store(layout, () => {
+    play([Step.commit(:ada)] + steps)
+    if is_first_release {
+      make_first_release(layout)
+      expect run("") == CommandResult {}
+    }
+
+    var files = read_files(disk.log_texts().size)
+    gone = Int(first) % files.size
+    for index in gone..files.size {
+      if kept_after.get(index - gone - 1) != true { files[index] = none }
+    }
+
+    expect refusal_of(files) == missing(gone + 1)
+  })
+}
+
+test "whatever fails, a commit that has been confirmed or shown can't lose its file"
+    with scenarios {
+  with_empty_store(:one_entry_each, () => {
+    earlier = each(0, 1)
+    expect run(commit_of("ada").repeat(earlier)).exit_code == 0
+    is_confirmed = simulate(() => run(commit_of("bob"))).stdout != ""
+    if not is_confirmed and run("get bob/name").stdout != "bob/name = \"bob's\"\n" {
+      expect run(commit_of("bob")).stdout == "s: committed moment {earlier + 1}\n"
+    }
+
+    power_loss()
+    expect refusal_of(read_files(earlier) + [none]) == missing(earlier + 1)
+  })
+}
+
+test "a file that has never held an entry isn't missed" with scenarios {
+  with_empty_store(:one_entry_each, () => {
+    earlier = each(0, 1)
+    expect run(commit_of("ada").repeat(earlier)).exit_code == 0
+    write_file(log_path(earlier), each("", "0123"))
+    listing = run(survey).stdout
+    remove_file(log_path(earlier))
+    expect run(survey) == CommandResult { stdout: listing }
   })
 }

@@ -2,7 +2,7 @@
 import server/scenarios {
   becomes_true, read_file, remove_file, run_command, start_command, write_file,
 }
-import ./disk { Layout }
+import ./disk { Layout, log_path }
 import ./main as lethe
 
 // Makes a store in which each of five commits has a value of Ada's, Bob's and Cy's.
@@ -16,8 +16,6 @@ fn fill(layout: Layout) {
 
   expect run_command("run db", input: script).exit_code == 0
 }
-
-fn log_path(index: Int) -> Text { "db/{(index + 1).zero_pad(6)}.log" }
 
 type Change =
   | copy_to_next
