@@ -15,11 +15,6 @@ SPEC.md is a short brief, so these were decided here.
   erasure.
 - **Can a transaction outlive its run?** No. One run has the store at a time, and its script
   interleaves any number of sessions. So an erasure knows of every open transaction.
-- **Should a store notice that the end of its log has gone?** It doesn't. If the last file is removed,
-  cut short, zeroed at its end or restored from a backup, the store can open as it was earlier. That
-  loses confirmed commits, and a backup from before an erasure brings the person back, with no receipt.
-  A count of entries in another file would notice, unless that was restored too. It would cost two
-  more syncs for each commit, and change the format. Until then, erase again after any restore.
 - **Is a hard link to a log file part of the store?** No. It counts as a backup, and keeps the old
   values. The alternative is to hold up the receipt until the link is removed.
 
@@ -32,6 +27,7 @@ SPEC.md is a short brief, so these were decided here.
 5. The receipt counts exactly what was removed, however often the erasure was cut short.
 6. A confirmed commit is never lost, and no commit is ever half kept.
 7. No script that's cut short, at any byte, erases someone whom the whole script wouldn't have erased.
+8. A store that has only met crashes always opens, with every confirmed commit.
 
 ## Other rules
 - A refused line is reported, and the script goes on. A mistake in a line ends the script, and drops its
@@ -56,4 +52,5 @@ SPEC.md is a short brief, so these were decided here.
 - A damaged store is refused, and its log is left as it was. But a last line that's cut short, or has
   zero bytes in it, looks like a crash, so it's dropped, with a message. On a file system that
   shows old bytes after a power cut, a torn line may be refused, and has to be removed by hand.
+- A store is refused if a log file is gone that has held an entry, even just the start of an erasure.
 - Half of a surrogate pair in a value, such as `"\ud800"`, is stored as U+FFFD.

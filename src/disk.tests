@@ -13,6 +13,10 @@ pub fn create_store(layout: Layout) {
   expect run_command("init db --file-bytes {layout.file_bytes}") == CommandResult {}
 }
 
+pub const settings_path = "db/settings.json"
+
+pub fn settings_text() -> Text { read_file(settings_path) else panic("init wrote it") }
+
 pub fn log_path(index: Int) -> Text { "db/{(index + 1).zero_pad(6)}.log" }
 
 // Returns the text of each log file, oldest first.

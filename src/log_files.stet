@@ -9,8 +9,15 @@ import ./entry { Entry }
 
 pub type FileBytes = Int where it >= 1
 
-// A log file takes no more entries once it has `file_bytes` bytes.
-data Settings { file_bytes: FileBytes }
+// The least that the log must have, so that one that has gone back in time is noticed. It's saved
+// only after the entries that it counts are durable, so no crash leaves it ahead of the log.
+data Checkpoint {
+  files: Size = 0,  // How many files have held an entry.
+}
+
+// A log file takes no more entries once it has `file_bytes` bytes. The checkpoint is kept here
+// because a file of its own could be lost, and the store would pass for one that never had it.
+data Settings { file_bytes: FileBytes, checkpoint: Checkpoint = Checkpoint {} }
 Settings is Json { is_saved = true }
 
 const settings_name = "settings.json"
@@ -74,18 +81,25 @@ pub fn create(folder: Path, file_bytes: FileBytes) {
     fail Problem.not_empty
   }
 
-  io.save("{folder}/{settings_name}", json.encode(Settings { file_bytes }))
+  save_settings(folder, Settings { file_bytes })
 }
 
 // Passes each entry to `replay`, oldest first, with the number of its file.
 pub fn read_log(folder: Path, replay: fn(Int, Entry) fails OutOfPlace) -> FoundLog {
-  settings = read_settings(folder)
+  // Only a store gets locked. The run that has the lock may move the checkpoint while this one
+  // waits.
+  _ = read_settings(folder)
   lock = lock_folder(folder)
+  settings = read_settings(folder)
 
   // A killed run may have left values in a half-written copy of a file, where no erasure would
   // look.
   _ = file_changes.remove_temps(folder)
   io.sync(folder)
+
+  for file in 1..=settings.checkpoint.files {
+    if not io.exists(file_path(folder, file)) { fail Problem.missing(file) }
+  }
 
   file_count = count_files(folder)
   var checksums = List<u32>(), last_entries = List<u8>(), is_torn = false
@@ -116,7 +130,9 @@ pub fn FoundLog.open(take self) -> LogFiles {
     Log.line("dropped an unfinished entry from the end of {file_name(checksums.size)}")
   }
 
-  LogFiles { folder, settings, checksums, tail: io.open_appender(path), lock }
+  var log = LogFiles { folder, settings, checksums, tail: io.open_appender(path), lock }
+  log.note_files(if last_entries.is_empty() { log.last_file() - 1 } else { log.last_file() })
+  log
 }
 
 // Returns the number of the entry's file, once the entry is durable.
@@ -126,6 +142,12 @@ pub fn LogFiles.append(edit self, new_entry: Entry) -> Int {
   claim if succeeds { @tail.file.name == file_path(@folder, result).display() }
   claim before io.Appender.add(_, added) { added == entry.encode(new_entry).bytes }
 
+  // The checkpoint counts the entry's file, and is saved only if it didn't already.
+  claim if succeeds {
+    result <= @settings.checkpoint.files
+      and (save_settings called) == (result > old @settings.checkpoint.files)
+  }
+
   if @tail.size >= @settings.file_bytes { @start_next_file() }
 
   line = entry.encode(new_entry)
@@ -134,7 +156,14 @@ pub fn LogFiles.append(edit self, new_entry: Entry) -> Int {
 
   file = @last_file()
   @checksums[file - 1] = crc.crc32(@checksums[file - 1], line)
+  @note_files(file)
   file
+}
+
+fn LogFiles.note_files(edit self, files: Int) {
+  if files <= @settings.checkpoint.files { return }
+  @settings.checkpoint.files = files
+  save_settings(@folder, @settings)
 }
 
 // An entry can be read back only if it follows the ones that this run knows of.
@@ -191,6 +220,10 @@ fn read_settings(folder: Path) -> Settings {
   }
 
   json.decode_saved<Settings>(saved) catch _ { fail Problem.not_a_store }
+}
+
+fn save_settings(folder: Path, settings: Settings) {
+  io.save("{folder}/{settings_name}", json.encode(settings))
 }
 
 // Counts the log's files. Any other file is refused, since it could be a copy that keeps what an

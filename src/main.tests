@@ -318,7 +318,9 @@ test "a killed erasure is finished before the next read" with scenarios {
     // A kill after the first rewrite leaves the two older files as they were, and no confirmation.
     first = read_file("db/000001.log") else panic("the intake wrote it")
     second = read_file("db/000002.log") else panic("the intake wrote it")
+    settings = disk.settings_text()
     expect run_command("erase db ada").exit_code == 0
+    write_file(disk.settings_path, settings)
     write_file("db/000001.log", first)
     write_file("db/000002.log", second)
     remove_file("db/000006.log")
@@ -349,9 +351,11 @@ test "a killed erasure isn't confirmed in a store that's refused" with scenarios
     backup = disk.log_texts()[0]
     expect run_command("erase db ada").exit_code == 0
     sound = disk.log_texts()[0]
+    settings = disk.settings_text()
     bob_receipt = run_command("erase db bob").stdout
 
     // Bob's erasure was killed before it reached the first file, which is then swapped by mistake.
+    write_file(disk.settings_path, settings)
     remove_file("db/000008.log")
     write_file("db/000001.log", backup)
     expect run("receipts").exit_code == 3

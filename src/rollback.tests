@@ -1,6 +1,7 @@
 // Takes a store's log back in time between runs, by removing its files or putting old ones back.
 import server/scenarios {
-  CommandResult, power_loss, read_file, remove_file, run_command, write_file,
+  CommandResult, becomes_true, power_loss, read_file, remove_file, run_command, start_command,
+  write_file,
 }
 import ./disk { Layout, log_path }
 import ./main as lethe
@@ -52,7 +53,7 @@ fn play(steps: [Step]) {
 
 // Leaves the folder as the first release did, with nothing but the log to say how far the log goes.
 fn make_first_release(layout: Layout) {
-  write_file("db/settings.json", "\{\"file_bytes\":{layout.file_bytes}}")
+  write_file(disk.settings_path, "\{\"file_bytes\":{layout.file_bytes}}")
 }
 
 // Each file's text, or none if it's gone.
@@ -76,12 +77,12 @@ const survey = "show\nreceipts\nhistory ada/name\nhistory bob/name\nhistory cy/n
 // files back, the store has to open.
 fn refusal_of(files: Files) -> CommandResult {
   right_files = read_files(files.size)
-  settings = read_file("db/settings.json")
+  settings = disk.settings_text()
   write_files(files)
   refusal = run(survey)
   expect refusal.exit_code == 3 and refusal.stdout == ""
   expect run_command("erase db ada") == refusal
-  expect read_files(files.size) == files and read_file("db/settings.json") == settings
+  expect read_files(files.size) == files and disk.settings_text() == settings
 
   write_files(right_files)
   expect run(survey).exit_code == 0
@@ -135,5 +136,21 @@ test "a file that has never held an entry isn't missed" with scenarios {
     listing = run(survey).stdout
     remove_file(log_path(earlier))
     expect run(survey) == CommandResult { stdout: listing }
+  })
+}
+
+test "a run that waited for its turn misses a file that was started meanwhile" with scenarios {
+  with_empty_store(:one_entry_each, () => {
+    first = start_command("run db")
+    first.type_text(commit_of("ada"))
+    expect becomes_true(1s, () => first.stdout().ends_with("moment 1\n"))
+    second = start_command("erase db ada")
+    expect second.wait_for_exit(1s) is none
+
+    first.type_text(commit_of("bob"))
+    expect becomes_true(1s, () => first.stdout().ends_with("moment 2\n"))
+    remove_file("db/000002.log")
+    first.close_input()
+    expect second.wait_for_exit(1m) == 3 and second.stderr() == missing(2).stderr
   })
 }

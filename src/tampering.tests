@@ -98,7 +98,7 @@ test "whatever is done to a log between runs, a run that refuses it leaves it al
     if result.exit_code == 0 {
       // Only a log that has lost its very end can pass for a sound one.
       expect Int(file) % file_count == file_count - 1
-      expect change is :put_back | :drop_a_line | :retype | :remove
+      expect change is :put_back | :drop_a_line | :retype
     } else {
       expect result.exit_code == 3 and result.stdout == ""
       expect List.filled_by(before.size, index => read_file(log_path(index))) == before
