@@ -34,6 +34,47 @@ test "a store that has lost its last file, or all of them, is refused" with scen
   })
 }
 
+fn lost(receipt: Int, person: Str) -> CommandResult {
+  CommandResult {
+    exit_code: 3,
+    stderr: "lethe: the log no longer has the erasure of {person} that receipt {receipt} confirmed\n",
+  }
+}
+
+test "a log from before an erasure is refused" with scenarios {
+  with_empty_store(:one_file, () => {
+    expect run(commit_of("ada")).exit_code == 0
+    backup = disk.log_texts()[0]
+    expect run_command("erase db ada").exit_code == 0
+    write_file("db/000001.log", each(backup, ""))
+    expect run("show\nreceipts\n") == lost(1, "ada")
+  })
+}
+
+const first_release_log = "a2520383\t"
+  + `{"commit":{"moment":1,"versions":[{"field":"ada/name","content":{"value":"Ada Quill"}},`
+  + `{"field":"bob/name","content":{"value":"Bob Marsh"}}]}}`
+  + "\n"
+
+test "a store from the first release opens, and then can't lose an erasure" with scenarios {
+  with_empty_store(:one_file, () => {
+    make_first_release(:one_file)
+    write_file("db/000001.log", first_release_log)
+    stdout = """
+      receipt 1: erased ada: 1 version (0 copies), 1 log entry, 1 file, 0 transactions stopped
+      moment 1
+        ada/name = [erased]
+        bob/name = "Bob Marsh"
+
+      """
+    expect run("erase ada\nshow\n") == CommandResult { stdout }
+
+    write_file("db/000001.log", first_release_log)
+    expect run("show\nreceipts\n") == lost(1, "ada")
+    expect run_command("erase db bob") == lost(1, "ada")
+  })
+}
+
 type Person = ada | bob | cy
 type Step = commit(Person) | copy_name(from: Person, to: Person) | erase(Person)
 type Steps = List<Step> where it.size <= 8
