@@ -195,3 +195,83 @@ test "a run that waited for its turn misses a file that was started meanwhile" w
     expect second.wait_for_exit(1m) == 3 and second.stderr() == missing(2).stderr
   })
 }
+
+// Returns the log as it was after each step.
+fn play_with_backups(steps: [Step]) -> List<List<Text>> {
+  steps.map(step => {
+    play([step])
+    disk.log_texts()
+  })
+}
+
+// What becomes of one of the log's files.
+type Fate = kept | put_back(backup: u8) | cut(size: u16)
+
+fn Fate.text(self, backups: [List<Text>], index: Size) -> Text {
+  text = disk.log_texts()[index]
+  match self {
+    :kept => text
+    :put_back(backup) => backups[Int(backup) % backups.size].get(index) else ""
+    :cut(size) => Text(text[..Int(size) % text.size])
+  }
+}
+
+fn erasure_lines(texts: [Text]) -> List<Text> {
+  texts.flat_map(
+    text => text.lines().filter(line => line.contains("erasure_")).map(line => "{line}\n")
+  )
+}
+
+test "whichever files are put back or cut, no erasure is undone" (
+  layout: Layout,
+  before: Steps,
+  after: Steps,
+  fates: List<Fate>,
+  is_first_release: Bool,
+) with scenarios {
+  set_time_limit(120s)
+  with_empty_store(layout, () => {
+    backups = play_with_backups([Step.commit(:ada)] + before + [Step.erase(:ada)] + after)
+    if is_first_release { make_first_release(layout) }
+    listing = run(survey).stdout
+    receipts = run("receipts")
+
+    // The first fate is the last file's.
+    right = disk.log_texts()
+    texts = List.filled_by(
+      right.size,
+      index => (fates.get(right.size - 1 - index) else :kept).text(backups, index),
+    )
+
+    files: Files = texts.map(text => some(text))
+    if erasure_lines(right).any(line => not texts.any(text => text.contains(line))) {
+      expect refusal_of(files).stderr.contains(" receipt ")
+      return
+    }
+
+    write_files(files)
+    result = run(survey)
+    if result.exit_code == 0 {
+      expect run("receipts") == receipts
+      for line in result.stdout.lines() {
+        if line.contains(" at ") { expect listing.contains(line) }
+      }
+    } else {
+      expect result.exit_code == 3 and result.stdout == "" and texts != right
+    }
+  })
+}
+
+test "whatever fails, an erasure can't be lost once its receipt has been printed" with scenarios {
+  with_empty_store(each(Layout.one_entry_each, Layout.one_file), () => {
+    expect run(commit_of("ada")).exit_code == 0
+    backup = disk.log_texts()
+    if simulate(() => run_command("erase db ada")).stdout == "" and run("receipts").stdout == "" {
+      expect run_command("erase db ada").stdout.starts_with("receipt 1: ")
+    }
+
+    power_loss()
+    files: Files = List.filled_by(disk.log_texts().size, index => some(backup.get(index) else ""))
+    expect refusal_of(files) == lost(1, "ada")
+  })
+}
