@@ -28,6 +28,8 @@ SPEC.md is a short brief, so these were decided here.
 6. A confirmed commit is never lost, and no commit is ever half kept.
 7. No script that's cut short, at any byte, erases someone whom the whole script wouldn't have erased.
 8. A store that has only met crashes always opens, with every confirmed commit.
+9. Once a receipt is printed, no putting back or removing of log files makes the store show a value
+   that it erased.
 
 ## Other rules
 - A refused line is reported, and the script goes on. A mistake in a line ends the script, and drops its
@@ -53,4 +55,6 @@ SPEC.md is a short brief, so these were decided here.
   zero bytes in it, looks like a crash, so it's dropped, with a message. On a file system that
   shows old bytes after a power cut, a torn line may be refused, and has to be removed by hand.
 - A store is refused if a log file is gone that has held an entry, even just the start of an erasure.
+- An erasure whose receipt was printed counts as lost if either of its two entries is gone. The message
+  names the first such receipt and its person, and any damage too.
 - Half of a surrogate pair in a value, such as `"\ud800"`, is stored as U+FFFD.

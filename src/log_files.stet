@@ -6,13 +6,15 @@ import file_trees
 import io
 import json { Json }
 import ./entry { Entry }
+import ./receipt { Receipt }
 
 pub type FileBytes = Int where it >= 1
 
 // The least that the log must have, so that one that has gone back in time is noticed. It's saved
 // only after the entries that it counts are durable, so no crash leaves it ahead of the log.
-data Checkpoint {
-  files: Size = 0,  // How many files have held an entry.
+pub data Checkpoint {
+  files: Size = 0,               // How many files have held an entry.
+  receipts: List<Receipt> = [],  // Every one that may have been printed.
 }
 
 // A log file takes no more entries once it has `file_bytes` bytes. The checkpoint is kept here
@@ -32,6 +34,8 @@ pub type Problem =
   | damaged(file: Int, line: Int)
   | changed(file: Int)
   | miscounted
+  | lost_erasure(Receipt)
+  | damaged_and_lost(file: Int, line: Int, Receipt)
 
 pub Problem is Shown {
   fn text(self) -> LogLine {
@@ -45,6 +49,10 @@ pub Problem is Shown {
       :changed(file) => "{file_name(file)} was changed by something else during this run"
       :miscounted =>
         "the blank markers don't match the receipts, as if an old file had been put back"
+      :lost_erasure(lost) =>
+        "the log no longer has the erasure of {lost.person} that receipt {lost.number} confirmed"
+      :damaged_and_lost(file, line, lost) =>
+        "{Problem.damaged(file, line)}, and {Problem.lost_erasure(lost)}"
     }
   }
 }
@@ -70,6 +78,10 @@ pub unique type LogFiles {
   claim @tail.file.name == file_path(@folder, @checksums.size).display()
 
 fn LogFiles.last_file(self) -> Int { @checksums.size }
+
+pub fn FoundLog.checkpoint(self) -> read Checkpoint { @settings.checkpoint }
+
+pub spec fn LogFiles.checkpoint(self) -> Checkpoint { @settings.checkpoint }
 
 // An entry that doesn't follow from the ones before it.
 pub data OutOfPlace {}
@@ -105,19 +117,53 @@ pub fn read_log(folder: Path, replay: fn(Int, Entry) fails OutOfPlace) -> FoundL
   var checksums = List<u32>(), last_entries = List<u8>(), is_torn = false
   for file in 1..=file_count {
     var bytes = io.read(file_path(folder, file))
-    contents = decode_file(file, bytes, may_be_torn: file == file_count)
-    for index, each_entry in contents.entries {
-      replay(file, each_entry) catch _ { fail Problem.damaged(file, index + 1) }
+    whole_size = replay_file(file, bytes, file == file_count, replay) catch :damaged(_, line) {
+      lost = find_lost_erasure(folder, file_count, settings.checkpoint.receipts)
+      if lost is some(receipt) { fail Problem.damaged_and_lost(file, line, receipt) }
+      fail Problem.damaged(file, line)
     }
 
-    is_torn = contents.whole_size < bytes.size
-    bytes.truncate(contents.whole_size)
+    is_torn = whole_size < bytes.size
+    bytes.truncate(whole_size)
     checksums.push(checksum(bytes))
     if file == file_count { last_entries = bytes }
   }
 
   if file_count == 0 { checksums.push(checksum("")) }
   FoundLog { folder, settings, checksums, last_entries, is_torn, lock }
+}
+
+// Returns the file's size, without any torn end.
+fn replay_file(
+  file: Int,
+  bytes: [u8],
+  may_be_torn: Bool,
+  replay: fn(Int, Entry) fails OutOfPlace,
+) -> Size {
+  contents = decode_file(file, bytes, may_be_torn)
+  for index, each_entry in contents.entries {
+    replay(file, each_entry) catch _ { fail Problem.damaged(file, index + 1) }
+  }
+
+  contents.whole_size
+}
+
+// Searches a log that can't be replayed, and returns the first receipt that has lost an entry.
+fn find_lost_erasure(folder: Path, file_count: Int, receipts: [Receipt]) -> Receipt? {
+  var unseen = Map<List<u8>, Receipt>()
+  for receipt in receipts {
+    for logged in [Entry.erasure_begun(receipt), Entry.erasure_confirmed(receipt.number)] {
+      unseen[entry.encode(logged).trim_end().bytes] = receipt
+    }
+  }
+
+  for file in 1..=file_count {
+    bytes = io.read(file_path(folder, file))
+    (whole_lines, some(_)) = bytes.cut_last('\n') else continue
+    for line in whole_lines.split('\n') { _ = unseen.swap_remove(line) }
+  }
+
+  unseen.values().min_by(receipt => receipt.number)
 }
 
 // Saves a new copy of the last file without its torn end, which may hold values too. A cut and a
@@ -163,6 +209,18 @@ pub fn LogFiles.append(edit self, new_entry: Entry) -> Int {
 fn LogFiles.note_files(edit self, files: Int) {
   if files <= @settings.checkpoint.files { return }
   @settings.checkpoint.files = files
+  save_settings(@folder, @settings)
+}
+
+// Their confirmations have to be durable already.
+pub fn LogFiles.note_receipts(edit self, receipts: [Receipt]) {
+  claim @checkpoint().receipts == receipts
+  claim if succeeds and receipts != (old self).checkpoint().receipts {
+    any save_settings(_, saved) returned _ { saved.checkpoint.receipts == receipts }
+  }
+
+  if receipts == @settings.checkpoint.receipts { return }
+  @settings.checkpoint.receipts = receipts
   save_settings(@folder, @settings)
 }
 

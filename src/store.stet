@@ -7,7 +7,7 @@ import ./engine { Engine }
 import ./entry { Commit, Entry }
 import ./field { Name }
 import ./history { History, VersionId, is_blanked, must_erase }
-import ./log_files { FoundLog, LogFiles, OutOfPlace, Problem }
+import ./log_files { Checkpoint, FoundLog, LogFiles, OutOfPlace, Problem }
 import ./receipt { Receipt }
 import ./transaction { Refusal }
 
@@ -46,6 +46,12 @@ fn recover(take replay: Replay, take log: FoundLog) -> Store {
   spec was = old replay
   claim if succeeds { result.is_in_step() }
 
+  // The store has every receipt that the checkpoint had, and the checkpoint now has all of its.
+  claim if succeeds {
+    (old log).checkpoint().receipts.is_prefix_of(result.receipts)
+      and result.log.checkpoint().receipts == result.receipts
+  }
+
   // The confirmation is logged only when every file that still held the values has been rewritten.
   claim before LogFiles.append(_, _) {
     was.unconfirmed is some(begun)
@@ -65,11 +71,13 @@ fn recover(take replay: Replay, take log: FoundLog) -> Store {
     was.unconfirmed is some(begun) and is_clean(written, was.history, begun.person)
   }
 
+  replay.refuse_rollback(log.checkpoint())
   left_to_blank = replay.blank_the_rest()
   if not replay.markers_match_receipts() { fail Problem.miscounted }
 
   Replay { history, commit_files, receipts, unconfirmed } = take replay
   var store = Store { engine: Engine.new(history), receipts, commit_files, log: log.open() }
+  store.log.note_receipts(store.receipts)
   if unconfirmed is some(receipt) {
     moments = moments_of(store.engine.history, left_to_blank)
     files = files_of(store.commit_files, moments)
@@ -112,6 +120,14 @@ fn Replay.apply(edit self, file: Int, found: Entry) {
       if receipt.number != number { fail OutOfPlace {} }
       @receipts.push(receipt)
     }
+  }
+}
+
+fn Replay.refuse_rollback(self, checkpoint: Checkpoint) {
+  claim succeeds == checkpoint.receipts.is_prefix_of(@receipts)
+
+  for index, receipt in checkpoint.receipts {
+    if @receipts.get(index) != receipt { fail Problem.lost_erasure(receipt) }
   }
 }
 
@@ -182,6 +198,11 @@ pub fn Store.erase(edit self, person: Name) -> Erased {
       and any LogFiles.append(_, logged) returned _ { logged == :erasure_begun(issued) }
   }
 
+  // A new receipt is in the checkpoint before it's given, along with the earlier ones.
+  claim if succeeds and result is :now(issued, _) {
+    @log.checkpoint().receipts == old @receipts + [issued]
+  }
+
   // A repeated receipt is that person's own.
   claim if succeeds and result is :already(repeated) {
     repeated.person == person and @receipts.has(repeated)
@@ -233,6 +254,9 @@ fn Store.finish_erasure(edit self, take receipt: Receipt, files: [Int]) {
   claim if succeeds { @receipts == old @receipts + [old receipt] }
   claim identical(@engine, old @engine)
 
+  // The checkpoint never gets ahead of the log.
+  claim before LogFiles.note_receipts(_, _) { LogFiles.append returned _ }
+
   // No commit is written back as the file had it.
   claim before entry.encode(written) {
     if written is :commit(commit) { matches_history(old @engine.history, commit) }
@@ -249,6 +273,7 @@ fn Store.finish_erasure(edit self, take receipt: Receipt, files: [Int]) {
   @log.refuse_changes()
   _ = @log.append(:erasure_confirmed(receipt.number))
   @receipts.push(receipt)
+  @log.note_receipts(@receipts)
 }
 
 fn commit_entry(history: History, moment: Size) -> Entry {

@@ -66,8 +66,14 @@ test "whatever is done to a log during a run, no receipt is printed after it" (
 // What a kill has left for the next run to tidy.
 type Leftover = nothing | torn_end | unconfirmed_erasure | torn_confirmation
 
-// The log has to end with a confirmation.
+// Erases Bob, and then puts the folder as the kill would have left it.
 fn leave(leftover: Leftover) {
+  settings = disk.settings_text()
+  expect run_command("erase db bob").exit_code == 0
+  if leftover is :unconfirmed_erasure | :torn_confirmation {
+    write_file(disk.settings_path, settings)
+  }
+
   texts = disk.log_texts()
   last = texts[texts.size - 1]
   confirmation_start = (last.trim_end().find_last('\n') else -1) + 1
@@ -88,17 +94,21 @@ test "whatever is done to a log between runs, a run that refuses it leaves it al
   scenarios.run(lethe.main, autostart: false, () => {
     fill(layout)
     backups = disk.log_texts()
-    expect run_command("run db", input: "erase ada\nerase bob\n").exit_code == 0
-    file_count = disk.log_texts().size
+    expect run_command("erase db ada").exit_code == 0
+    confirmed_files = disk.log_texts().size
     leave(leftover)
+    file_count = disk.log_texts().size
     tamper(change, file, backups)
 
     before = List.filled_by(file_count + 2, index => read_file(log_path(index)))
     result = run_command("run db", input: "show")
     if result.exit_code == 0 {
-      // Only a log that has lost its very end can pass for a sound one.
+      // Only a log that has lost its very end, after the latest receipt, can pass for a sound one.
       expect Int(file) % file_count == file_count - 1
       expect change is :put_back | :drop_a_line | :retype
+        or (change is :remove and file_count > confirmed_files)
+      expect leftover is :unconfirmed_erasure | :torn_confirmation
+      expect not result.stdout.contains("ada's")
     } else {
       expect result.exit_code == 3 and result.stdout == ""
       expect List.filled_by(before.size, index => read_file(log_path(index))) == before
