@@ -51,6 +51,36 @@ test "a log from before an erasure is refused" with scenarios {
   })
 }
 
+test "a file with someone else's markers in place of Ada's is refused" with scenarios {
+  with_empty_store(:one_entry_each, () => {
+    write_file("db/000001.log", first_release_log)
+    settings = disk.settings_text()
+    expect run_command("erase db bob").exit_code == 0
+    without_bob = disk.log_texts()[0]
+
+    // The whole folder is restored, which can't be noticed.
+    write_file(disk.settings_path, settings)
+    write_files([first_release_log, none, none])
+    expect run_command("erase db ada").exit_code == 0
+
+    write_file("db/000001.log", without_bob)
+    result = run("show")
+    expect result.stdout == "" and result.exit_code == 3
+    expect result.stderr.contains("the blank markers don't match the receipts")
+  })
+}
+
+test "a commit from before a receipt can't be lost, though no commit follows it" with scenarios {
+  with_empty_store(:one_entry_each, () => {
+    play([:commit(:ada), :commit(:bob), :erase(:ada)])
+    write_file("db/000002.log", "")
+    expect run(commit_of("cy")) == CommandResult {
+      exit_code: 3,
+      stderr: "lethe: the log no longer has moment 2, which came before the latest receipt\n",
+    }
+  })
+}
+
 const first_release_log = "a2520383\t"
   + `{"commit":{"moment":1,"versions":[{"field":"ada/name","content":{"value":"Ada Quill"}},`
   + `{"field":"bob/name","content":{"value":"Bob Marsh"}}]}}`
