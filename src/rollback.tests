@@ -252,7 +252,33 @@ fn erasure_lines(texts: [Text]) -> List<Text> {
   )
 }
 
-test "whichever files are put back or cut, no erasure is undone" (
+// Tries the store with these texts in its files, and then puts the right ones back.
+fn check_rollback(texts: [Text]) {
+  (right, listing, receipts) = (disk.log_texts(), run(survey).stdout, run("receipts"))
+  files: Files = texts.map(text => some(text))
+  if erasure_lines(right).any(line => not texts.any(text => text.contains(line))) {
+    expect refusal_of(files).stderr.contains(" receipt ")
+    return
+  }
+
+  write_files(files)
+  result = run(survey)
+  if result.exit_code == 0 {
+    // All that can go unnoticed is the end of the last file.
+    last = right.size - 1
+    expect texts[..last] == right[..last] and right[last].starts_with(texts[last])
+    expect run("receipts") == receipts
+    for line in result.stdout.lines() {
+      if line.contains(" at ") { expect listing.contains(line) }
+    }
+  } else {
+    expect result.exit_code == 3 and result.stdout == "" and texts != right
+  }
+
+  write_files(right.map(text => some(text)))
+}
+
+test "whichever files are put back or cut, nothing before the latest receipt is undone" (
   layout: Layout,
   before: Steps,
   after: Steps,
@@ -263,32 +289,54 @@ test "whichever files are put back or cut, no erasure is undone" (
   with_empty_store(layout, () => {
     backups = play_with_backups([Step.commit(:ada)] + before + [Step.erase(:ada)] + after)
     if is_first_release { make_first_release(layout) }
-    listing = run(survey).stdout
-    receipts = run("receipts")
 
-    // The first fate is the last file's.
+    // The first fate is the last file's. Each is tried alone, and then all of them together.
     right = disk.log_texts()
-    texts = List.filled_by(
-      right.size,
-      index => (fates.get(right.size - 1 - index) else :kept).text(backups, index),
-    )
-
-    files: Files = texts.map(text => some(text))
-    if erasure_lines(right).any(line => not texts.any(text => text.contains(line))) {
-      expect refusal_of(files).stderr.contains(" receipt ")
-      return
+    var together = copy right
+    for distance, fate in fates.first_items(right.size) {
+      index = right.size - 1 - distance
+      var alone = copy right
+      alone[index] = fate.text(backups, index)
+      check_rollback(alone)
+      together[index] = alone[index]
     }
 
-    write_files(files)
-    result = run(survey)
-    if result.exit_code == 0 {
-      expect run("receipts") == receipts
-      for line in result.stdout.lines() {
-        if line.contains(" at ") { expect listing.contains(line) }
-      }
-    } else {
-      expect result.exit_code == 3 and result.stdout == "" and texts != right
+    check_rollback(together)
+  })
+}
+
+test "no file but the last can lose its end unnoticed" with scenarios {
+  with_empty_store(each(Layout.all), () => {
+    play([:commit(:ada), :commit(:bob), :erase(:ada), :commit(:cy), :commit(:cy), :erase(:bob)])
+    var texts = disk.log_texts()
+    edit text = texts[each(0..texts.size)]
+    text.truncate((text.trim_end().find_last('\n') else -1) + 1)
+    check_rollback(texts)
+  })
+}
+
+test "whichever files come from another past, the person stays erased" (
+  layout: Layout,
+  shared_steps: Steps,
+  other_steps: Steps,
+  is_kept: List<Bool>,
+) with scenarios {
+  with_empty_store(layout, () => {
+    play(shared_steps + Person.all.map(person => Step.commit(person)))
+    (settings, backup) = (disk.settings_text(), disk.log_texts())
+    play([Step.erase(:bob)] + other_steps)
+    other_past = disk.log_texts()
+
+    write_file(disk.settings_path, settings)
+    write_files(List.filled_by(other_past.size, index => backup.get(index)))
+    play([:erase(:ada)])
+    listing = run("history ada/name")
+    for index, text in other_past.first_items(backup.size) {
+      if is_kept.get(index) != true { write_file(log_path(index), text) }
     }
+
+    result = run("history ada/name")
+    expect result == listing or (result.exit_code == 3 and result.stdout == "")
   })
 }
 
