@@ -57,4 +57,5 @@ SPEC.md is a short brief, so these were decided here.
 - A store is refused if a log file is gone that has held an entry, even just the start of an erasure.
 - An erasure whose receipt was printed counts as lost if either of its two entries is gone. The message
   names the first such receipt and its person, and any damage too.
+- A store is also refused if it has lost a commit from before its last file or its latest receipt.
 - Half of a surrogate pair in a value, such as `"\ud800"`, is stored as U+FFFD.

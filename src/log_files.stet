@@ -15,6 +15,20 @@ pub type FileBytes = Int where it >= 1
 pub data Checkpoint {
   files: Size = 0,               // How many files have held an entry.
   receipts: List<Receipt> = [],  // Every one that may have been printed.
+  moment: Size = 0,              // The latest before the last of those files or receipts.
+}
+
+// How far a log's entries go.
+data Extent {
+  files: Int = 0,
+  moment: Size = 0,
+  settled_moment: Size = 0,  // The latest that a new file or a receipt has followed.
+}
+
+fn Extent.add(edit self, file: Int, logged: Entry) {
+  if file > @files or logged is :erasure_confirmed(_) { @settled_moment = @moment }
+  if logged is :commit(commit) { @moment = commit.moment }
+  @files = file
 }
 
 // A log file takes no more entries once it has `file_bytes` bytes. The checkpoint is kept here
@@ -34,6 +48,7 @@ pub type Problem =
   | damaged(file: Int, line: Int)
   | changed(file: Int)
   | miscounted
+  | lost_commit(moment: Int)
   | lost_erasure(Receipt)
   | damaged_and_lost(file: Int, line: Int, Receipt)
 
@@ -49,6 +64,7 @@ pub Problem is Shown {
       :changed(file) => "{file_name(file)} was changed by something else during this run"
       :miscounted =>
         "the blank markers don't match the receipts, as if an old file had been put back"
+      :lost_commit(moment) => "the log no longer has moment {moment}"
       :lost_erasure(lost) =>
         "the log no longer has the erasure of {lost.person} that receipt {lost.number} confirmed"
       :damaged_and_lost(file, line, lost) =>
@@ -62,6 +78,7 @@ pub unique type FoundLog {
   folder: Path,
   settings: Settings,
   checksums: List<u32>,  // Each file's, without any torn end.
+  extent: Extent,
   last_entries: List<u8>,
   is_torn: Bool,
   lock: io.Lock,
@@ -72,6 +89,7 @@ pub unique type LogFiles {
   folder: Path,
   settings: Settings,
   checksums: List<u32>,  // Each file's, as this run last read or wrote it.
+  extent: Extent,
   tail: io.Appender,
   lock: io.Lock,
 }
@@ -114,10 +132,13 @@ pub fn read_log(folder: Path, replay: fn(Int, Entry) fails OutOfPlace) -> FoundL
   }
 
   file_count = count_files(folder)
-  var checksums = List<u32>(), last_entries = List<u8>(), is_torn = false
+  var checksums = List<u32>(), extent = Extent {}, last_entries = List<u8>(), is_torn = false
   for file in 1..=file_count {
     var bytes = io.read(file_path(folder, file))
-    whole_size = replay_file(file, bytes, file == file_count, replay) catch :damaged(_, line) {
+    whole_size = replay_file(file, bytes, may_be_torn: file == file_count, found => {
+      extent.add(file, found)
+      replay(file, found)
+    }) catch :damaged(_, line) {
       lost = find_lost_erasure(folder, file_count, settings.checkpoint.receipts)
       if lost is some(receipt) { fail Problem.damaged_and_lost(file, line, receipt) }
       fail Problem.damaged(file, line)
@@ -130,7 +151,7 @@ pub fn read_log(folder: Path, replay: fn(Int, Entry) fails OutOfPlace) -> FoundL
   }
 
   if file_count == 0 { checksums.push(checksum("")) }
-  FoundLog { folder, settings, checksums, last_entries, is_torn, lock }
+  FoundLog { folder, settings, checksums, extent, last_entries, is_torn, lock }
 }
 
 // Returns the file's size, without any torn end.
@@ -138,11 +159,11 @@ fn replay_file(
   file: Int,
   bytes: [u8],
   may_be_torn: Bool,
-  replay: fn(Int, Entry) fails OutOfPlace,
+  replay: fn(Entry) fails OutOfPlace,
 ) -> Size {
   contents = decode_file(file, bytes, may_be_torn)
   for index, each_entry in contents.entries {
-    replay(file, each_entry) catch _ { fail Problem.damaged(file, index + 1) }
+    replay(each_entry) catch _ { fail Problem.damaged(file, index + 1) }
   }
 
   contents.whole_size
@@ -169,15 +190,15 @@ fn find_lost_erasure(folder: Path, file_count: Int, receipts: [Receipt]) -> Rece
 // Saves a new copy of the last file without its torn end, which may hold values too. A cut and a
 // sync wouldn't do: an entry whose sync once failed reads back whole, and no later sync saves it.
 pub fn FoundLog.open(take self) -> LogFiles {
-  FoundLog { folder, settings, checksums, last_entries, is_torn, lock } = take self
+  FoundLog { folder, settings, checksums, extent, last_entries, is_torn, lock } = take self
   path = file_path(folder, checksums.size)
   io.save(path, last_entries)
   if is_torn {
     Log.line("dropped an unfinished entry from the end of {file_name(checksums.size)}")
   }
 
-  var log = LogFiles { folder, settings, checksums, tail: io.open_appender(path), lock }
-  log.note_files(if last_entries.is_empty() { log.last_file() - 1 } else { log.last_file() })
+  var log = LogFiles { folder, settings, checksums, extent, tail: io.open_appender(path), lock }
+  log.note_files()
   log
 }
 
@@ -202,14 +223,15 @@ pub fn LogFiles.append(edit self, new_entry: Entry) -> Int {
 
   file = @last_file()
   @checksums[file - 1] = crc.crc32(@checksums[file - 1], line)
-  @note_files(file)
+  @extent.add(file, new_entry)
+  @note_files()
   file
 }
 
-fn LogFiles.note_files(edit self, files: Int) {
-  if files <= @settings.checkpoint.files { return }
-  @settings.checkpoint.files = files
-  save_settings(@folder, @settings)
+fn LogFiles.note_files(edit self) {
+  if @extent.files <= @settings.checkpoint.files { return }
+  @settings.checkpoint.files = @extent.files
+  @save_checkpoint()
 }
 
 // Their confirmations have to be durable already.
@@ -221,6 +243,11 @@ pub fn LogFiles.note_receipts(edit self, receipts: [Receipt]) {
 
   if receipts == @settings.checkpoint.receipts { return }
   @settings.checkpoint.receipts = receipts
+  @save_checkpoint()
+}
+
+fn LogFiles.save_checkpoint(edit self) {
+  @settings.checkpoint.moment = @extent.settled_moment
   save_settings(@folder, @settings)
 }
 

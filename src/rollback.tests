@@ -74,10 +74,8 @@ test "a commit from before a receipt can't be lost, though no commit follows it"
   with_empty_store(:one_entry_each, () => {
     play([:commit(:ada), :commit(:bob), :erase(:ada)])
     write_file("db/000002.log", "")
-    expect run(commit_of("cy")) == CommandResult {
-      exit_code: 3,
-      stderr: "lethe: the log no longer has moment 2, which came before the latest receipt\n",
-    }
+    expect run(commit_of("cy"))
+      == CommandResult { exit_code: 3, stderr: "lethe: the log no longer has moment 2\n" }
   })
 }
 

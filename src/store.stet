@@ -29,9 +29,11 @@ type Replay {
   history: History,
   commit_files: List<Int> = [],
   receipts: List<Receipt> = [],
+  erased_at: Map<Name, Size> = Map(),  // The moment of each person's latest confirmed erasure.
   unconfirmed: Receipt? = none,
 }
   claim @commit_files.size == @history.now()
+  claim every _, moment in @erased_at { moment <= @history.now() }
 
 pub fn open(folder: Path) -> Store {
   claim if succeeds { result.is_in_step() and recover returned _ }
@@ -50,6 +52,13 @@ fn recover(take replay: Replay, take log: FoundLog) -> Store {
   claim if succeeds {
     (old log).checkpoint().receipts.is_prefix_of(result.receipts)
       and result.log.checkpoint().receipts == result.receipts
+  }
+
+  // Whatever the files held, nothing is left that a confirmed erasure had to blank.
+  claim every person, moment in was.erased_at {
+    every id in 0..was.history.size_at(moment) {
+      if succeeds { not must_erase(result.engine.history.versions, id, person) }
+    }
   }
 
   // The confirmation is logged only when every file that still held the values has been rewritten.
@@ -73,11 +82,10 @@ fn recover(take replay: Replay, take log: FoundLog) -> Store {
 
   replay.refuse_rollback(log.checkpoint())
   left_to_blank = replay.blank_the_rest()
-  if not replay.markers_match_receipts() { fail Problem.miscounted }
+  if not replay.markers_match_receipts() or replay.has_erased_value() { fail Problem.miscounted }
 
-  Replay { history, commit_files, receipts, unconfirmed } = take replay
+  Replay { history, commit_files, receipts, unconfirmed, .. } = take replay
   var store = Store { engine: Engine.new(history), receipts, commit_files, log: log.open() }
-  store.log.note_receipts(store.receipts)
   if unconfirmed is some(receipt) {
     moments = moments_of(store.engine.history, left_to_blank)
     files = files_of(store.commit_files, moments)
@@ -86,6 +94,7 @@ fn recover(take replay: Replay, take log: FoundLog) -> Store {
     Log.line("finished erasure {receipt.number}, which had been cut short")
   }
 
+  store.log.note_receipts(store.receipts)
   store
 }
 
@@ -102,7 +111,12 @@ fn Replay.apply(edit self, file: Int, found: Entry) {
 
   // Nothing but its confirmation can follow the start of an erasure.
   claim if succeeds and old @unconfirmed is some(begun) {
-    found == :erasure_confirmed(begun.number)
+    found == :erasure_confirmed(begun.number) and @erased_at.get(begun.person) == @history.now()
+  }
+
+  // No entry makes an erasure reach less far.
+  claim every person, moment in old @erased_at {
+    @erased_at.get(person) is some(latest) and latest >= moment
   }
 
   match found {
@@ -118,17 +132,21 @@ fn Replay.apply(edit self, file: Int, found: Entry) {
     :erasure_confirmed(number) => {
       receipt = @unconfirmed.take() else fail OutOfPlace {}
       if receipt.number != number { fail OutOfPlace {} }
+      @erased_at[receipt.person] = @history.now()
       @receipts.push(receipt)
     }
   }
 }
 
 fn Replay.refuse_rollback(self, checkpoint: Checkpoint) {
-  claim succeeds == checkpoint.receipts.is_prefix_of(@receipts)
+  claim succeeds
+    == (checkpoint.receipts.is_prefix_of(@receipts) and checkpoint.moment <= @history.now())
 
   for index, receipt in checkpoint.receipts {
     if @receipts.get(index) != receipt { fail Problem.lost_erasure(receipt) }
   }
+
+  if @history.now() < checkpoint.moment { fail Problem.lost_commit(@history.now() + 1) }
 }
 
 // Blanks, in memory, the versions that an unconfirmed erasure hadn't reached, and returns them.
@@ -140,6 +158,23 @@ fn Replay.blank_the_rest(edit self) -> List<VersionId> {
 fn Replay.markers_match_receipts(self) -> Bool {
   @history.versions.count(version => version.content is :erased)
     == @receipts.sum(receipt => receipt.versions) + (@unconfirmed?.versions else 0)
+}
+
+// A file from another copy of the store may have the right number of markers, in the wrong places.
+fn Replay.has_erased_value(self) -> Bool {
+  claim result or every person, moment in @erased_at {
+    every id in 0..@history.size_at(moment) { not must_erase(@history.versions, id, person) }
+  }
+
+  for id, version in @history.versions {
+    if version.content is :value(_)
+        and @erased_at.get(version.field.owner) is some(moment)
+        and id < @history.size_at(moment) {
+      return true
+    }
+  }
+
+  false
 }
 
 // Returns the new moment once it's durable, or none if the transaction wrote nothing.
