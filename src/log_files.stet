@@ -210,6 +210,7 @@ pub fn LogFiles.append(edit self, new_entry: Entry) -> Int {
   claim before io.Appender.add(_, added) { added == entry.encode(new_entry).bytes }
 
   // The checkpoint counts the entry's file, and is saved only if it didn't already.
+  claim before save_settings(_, _) { io.Appender.sync returned _ }
   claim if succeeds {
     result <= @settings.checkpoint.files
       and (save_settings called) == (result > old @settings.checkpoint.files)

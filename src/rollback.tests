@@ -103,6 +103,22 @@ test "a store from the first release opens, and then can't lose an erasure" with
   })
 }
 
+test "whatever fails as a store gets its first checkpoint, it opens and is protected"
+    with scenarios {
+  with_empty_store(:one_entry_each, () => {
+    play([:commit(:ada), :erase(:ada), :commit(:bob)])
+    listing = run(survey)
+    make_first_release(:one_entry_each)
+    if simulate(() => run(survey)).stdout == "" { expect run(survey) == listing }
+
+    power_loss()
+    files = read_files(4)
+    expect refusal_of(files[..3] + [none]) == missing(4)
+    expect refusal_of([files[0], "", "", files[3]]) == lost(1, "ada")
+    expect run(survey) == listing
+  })
+}
+
 type Person = ada | bob | cy
 type Step = commit(Person) | copy_name(from: Person, to: Person) | erase(Person)
 type Steps = List<Step> where it.size <= 8

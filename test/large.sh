@@ -35,3 +35,20 @@ if grep -rl 'Ada Quill' db; then exit 1; fi
 echo receipts | "$PROGRAM" run db > out
 echo "receipt 1: erased ada: 1,002 versions (1,001 copies), 1,001 log entries, $((files)) files," \
   "0 transactions stopped" | diff - out
+
+# The store is refused without its last file, and with one that has lost the erasure.
+expect_refusal() {
+  code=0
+  "$PROGRAM" run db look > out 2> err || code=$?
+  test "$code" = 3
+  test ! -s out
+  grep -q "$1" err
+}
+
+last=$(ls db/*.log | tail -n 1)
+mv "$last" kept
+expect_refusal 'is missing'
+grep -v erasure_ kept > "$last"
+expect_refusal 'receipt 1'
+mv kept "$last"
+"$PROGRAM" run db look | cmp - expected
