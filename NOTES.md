@@ -15,8 +15,8 @@ SPEC.md is a short brief, so these were decided here.
   erasure.
 - **Can a transaction outlive its run?** No. One run has the store at a time, and its script
   interleaves any number of sessions. So an erasure knows of every open transaction.
-- **Is a hard link to a log file part of the store?** No. It counts as a backup, and keeps the old
-  values. The alternative is to hold up the receipt until the link is removed.
+- **Should a file's name in a message lose its quotes?** It keeps them, as in `"000003.log" is missing`,
+  which is how that message has always been printed.
 
 ## Rules that must always hold
 1. Once an erasure is confirmed, no file of the store and no past moment holds the person's values
@@ -52,10 +52,10 @@ SPEC.md is a short brief, so these were decided here.
 - If something else changes a log file during a run, that run prints no more receipts for `erase`, even
   for a repeated request.
 - A damaged store is refused, and its log is left as it was. But a last line that's cut short, or has
-  zero bytes in it, looks like a crash, so it's dropped, with a message. On a file system that
-  shows old bytes after a power cut, a torn line may be refused, and has to be removed by hand.
+  zero bytes in it, looks like a crash, so it's dropped, with a message, unless it confirmed a printed
+  receipt. On a file system that shows old bytes after a power cut, a torn line may be refused, and has
+  to be removed by hand.
 - A store is refused if a log file is gone that has held an entry, even just the start of an erasure.
 - An erasure whose receipt was printed counts as lost if either of its two entries is gone. The message
   names the first such receipt and its person, and any damage too.
-- A store is also refused if it has lost a commit from before its last file or its latest receipt.
 - Half of a surrogate pair in a value, such as `"\ud800"`, is stored as U+FFFD.

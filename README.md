@@ -52,9 +52,26 @@ prints it. An erasure rewrites only the files that it has to. A run holds the wh
 a million versions take about 300 MB, or twice that in a single commit, and about a second to open and
 erase from.
 
-An erasure doesn't reach backups, scripts, printed output, a value that someone typed again by hand,
-or disk blocks that the file system has freed. Names of owners and fields stay. Restoring a backup,
-even of just the last log file, can undo an erasure without warning. NOTES.md has the finer rules.
+An erasure doesn't reach backups, hard links to log files, scripts, printed output, a value that
+someone typed again by hand, or disk blocks that the file system has freed. Names of owners and fields
+stay. NOTES.md has the finer rules.
+
+## If the log goes back in time
+The folder's settings.json has a *checkpoint* of how far the log has gone. It holds counts and
+receipts, and no values. `run` and `erase` refuse a store, before they answer anything, if:
+- a log file that has held a commit or an erasure is gone;
+- the log no longer has an erasure whose receipt was printed, or holds a value that one erased;
+- it has lost a commit from before its last file, or from before the latest receipt.
+
+A refusal leaves the log as it was, and the store opens again once the right files are back. A store
+from the first release gets its checkpoint when it's first opened, and that release can't open a store
+that has one.
+
+**Two things can still go unnoticed:**
+- Commits that are cut from the end of the last file, after the latest receipt. A commit saves the
+  checkpoint only if it's the first entry in its file.
+- A restore of the whole folder, since that takes settings.json back too. It can undo an erasure, so
+  erase again after one.
 
 ## How sure it is
 **Proved,** of the history and sessions in memory:
@@ -76,8 +93,9 @@ even of just the last log file, can undo an erasure without warning. NOTES.md ha
 - Only `get` and `copy` count as reads, and none is forgotten until its transaction ends. No step of one
   session changes another's transaction.
 
-These stop at the engine's calls. Parsing a script, passing each line to the right call and printing
-the answers, including `show`, `history` and `trace`, are only tested.
+These stop at the engine's calls. Of scripts, it's proved that a line is parsed as an erasure only if it
+ends with a newline. Reading the lines, the rest of parsing, passing each line to the right call and
+printing the answers, including `show`, `history` and `trace`, are only tested.
 
 **Proved,** of what the store writes:
 - It returns a commit only after its entry is synced, and notes the file that took it.
@@ -89,17 +107,23 @@ the answers, including `show`, `history` and `trace`, are only tested.
   erasure, with the receipt that was logged.
 - `erase` gives no receipt until the check of the folder has passed, and a repeated receipt is that
   person's own. What the check notices is only tested.
+- A new entry's file is counted in the checkpoint after the entry is synced, and before the store goes
+  on. Logging an entry in a file that's counted already doesn't save the checkpoint.
+- A new receipt goes into the checkpoint after its confirmation is synced, and before it's given.
+- A store that opens has every receipt that its checkpoint had. For each erasure that was replayed, no
+  version from before it holds a value of that person's, or a copy of one.
 
 These stop at the calls to the disk, and don't say what a file holds. So it's only tested that opening
 a store replays every entry and notes the right file for it, that a rewrite saves each of the file's
 entries and nothing else, that entries read back as they were written, and that no value is left in a
-torn entry or a half-written file. So are what survives a crash, the order of the rewrites, and the
-receipt's other counts.
+torn entry or a half-written file. So are what survives a crash, that a crash never gets a store
+refused, noticing a lost file or commit, the order of the rewrites, and the receipt's other counts.
 
 **Checked each time a store is opened:** its checksums and order, that each copy holds its source's
-value or a marker, that its blank markers add up to its receipts, and that its folder has no other
-file. **Before each confirmation,** even a repeated one, the folder is checked again for other files,
-and each log file against the checksum that it had when this run last read or wrote it.
+value or a marker, that its blank markers add up to its receipts, that the log hasn't gone back, and
+that its folder has no other file. **Before each confirmation,** even a repeated one, the folder is
+checked again for other files, and each log file against the checksum that it had when this run last
+read or wrote it.
 
 **How it's tested:**
 - Random interleaved sessions use every kind of line, on owners whose names begin alike, and are
@@ -110,5 +134,8 @@ and each log file against the checksum that it had when this run last read or wr
   the run that finishes an erasure that was killed at any of four stages. Random stores meet a sample
   of those failures.
 - Entries are damaged and torn at random. Log files are copied, edited, removed and put back, during a
-  run and between runs.
+  run and between runs. Between runs they're also cut, and taken from another copy of the store.
+- After each simulated failure of a commit, an erasure or an older store's first opening, the log is
+  taken back to before what was printed, and has to be refused.
+- Scripts of erasures are cut at random, and one line at every byte, in a file and on standard input.
 - A real erasure from a million versions is killed twice.
