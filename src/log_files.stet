@@ -211,9 +211,10 @@ pub fn LogFiles.append(edit self, new_entry: Entry) -> Int {
 
   // The checkpoint counts the entry's file, and is saved only if it didn't already.
   claim before save_settings(_, _) { io.Appender.sync returned _ }
-  claim if succeeds {
-    result <= @settings.checkpoint.files
-      and (save_settings called) == (result > old @settings.checkpoint.files)
+  claim if succeeds and result <= old @settings.checkpoint.files { save_settings never called }
+  claim if succeeds and result > old @settings.checkpoint.files {
+    @settings.checkpoint.files == result
+      and any save_settings(_, saved) returned _ { saved.checkpoint.files == result }
   }
 
   if @tail.size >= @settings.file_bytes { @start_next_file() }
@@ -309,6 +310,8 @@ fn read_settings(folder: Path) -> Settings {
 }
 
 fn save_settings(folder: Path, settings: Settings) {
+  claim if succeeds { io.save(durable: true) returned _ }
+
   io.save("{folder}/{settings_name}", json.encode(settings))
 }
 

@@ -298,7 +298,10 @@ fn Store.finish_erasure(edit self, take receipt: Receipt, files: [Int]) {
   }
 
   // Newest first, so that no copy on disk ever outlives its original. A history refuses those.
-  for file in reverse files {
+  for position, file in reverse files {
+    // Without this, the proofs in `erase` and `recover` are found only some of the time.
+    invariant every due in files[position..] { is_rewritten(due) }
+
     @log.rewrite(file, found => {
       :commit(commit) = found else return found
       commit_entry(@engine.history, commit.moment)
