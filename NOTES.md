@@ -7,35 +7,44 @@ SPEC.md is a short brief, so these were decided here.
   `ada/application.email`. Shared forms have an owner too, such as `desk`.
 - **Is the person's name erased?** Values are. The names of owners and fields stay, as do the moments
   of each change and the record of what was copied where. So real people need ids such as `c1042`.
-- **What is a tracked copy?** One that was made by `copy`, through any number of other fields. A
-  value that someone types again by hand is a new value of the field that it's typed into.
+- **What is a tracked copy?** One that was made by `copy` or `compose`, through any number of other
+  fields. Text that someone types by hand, in a template too, is new in the field that it's typed into.
 - **Whose is a value that was copied from Ada's form to Bob's?** Erasing Ada removes both. Erasing Bob
   removes his copy, and what was copied from that, and leaves Ada's original.
 - **Can an erased person come back?** Yes. What's written afterwards is new, and stays until the next
   erasure.
 - **Can a transaction outlive its run?** No. One run has the store at a time, and its script
   interleaves any number of sessions. So an erasure knows of every open transaction.
-- **Should a file's name in a message lose its quotes?** It keeps them, as in `"000003.log" is missing`,
-  which is how that message has always been printed.
+- **Does the size limit hold for a template with no reference?** Yes, it holds for every `compose`.
+  `set` and `copy` have none.
+- **Is an empty part printed beside a blank one?** Yes, since it's kept: `[erased] "" [erased]`.
+- **May the places where the log was cut hint at a length?** They do. No entry tells how long a blanked
+  part was, but a file that was once full, and is now short, shows that it lost at least the difference.
+  Hiding that would take cutting the whole log anew at each erasure.
 
 ## Rules that must always hold
-1. Once an erasure is confirmed, no file of the store and no past moment holds the person's values
-   or their tracked copies.
-2. A transaction that read an erased value, or wrote to the person's fields, can't commit.
-3. Every other field reads exactly as before, at every past moment.
+1. Once an erasure is confirmed, no file of the store and no past moment holds a part that was in the
+   person's fields or came through them. Its original in someone else's field stays.
+2. A transaction can't commit if an erasure has blanked a part of a value since it read that value, or
+   if it wrote to the person's fields.
+3. Every other part reads exactly as before, in its place, at every past moment.
 4. An erasure that was cut short is finished before anyone reads the store again.
 5. The receipt counts exactly what was removed, however often the erasure was cut short.
 6. A confirmed commit is never lost, and no commit is ever half kept.
 7. No script that's cut short, at any byte, erases someone whom the whole script wouldn't have erased.
 8. A store that has only met crashes always opens, with every confirmed commit.
-9. Once a receipt is printed, no putting back or removing of log files makes the store show a value
+9. Once a receipt is printed, no putting back or removing of log files makes the store show a part
    that it erased.
+10. Erasing two people, one straight after the other, leaves every field reading the same in either
+    order.
+11. Nothing that's written in the files tells how long a blanked part was.
 
 ## Other rules
 - A refused line is reported, and the script goes on. A mistake in a line ends the script, and drops its
   open transactions. Messages about mistakes never repeat the line.
-- A transaction can read earlier moments, but none after the one at which it began. Only a value can be
-  copied, and not a marker.
+- A transaction can read earlier moments, but none after the one at which it began. A value can be
+  copied or filled in only if it has a part that isn't blank, even an empty one.
+- A bad field or moment between a template's braces is a mistake in the template.
 - A field that's written twice in one transaction keeps both versions, and reads find the second.
 - A snapshot is listed in order of owner and then name, without its deleted fields.
 - An erasure, and a commit that wrote nothing, make no new moment.
@@ -44,7 +53,8 @@ SPEC.md is a short brief, so these were decided here.
 - Erasing someone of whom nothing is held is refused, since the name may be mistyped. If they were
   erased before, their latest receipt is printed again.
 - A receipt's versions include its copies, which are those in other owners' fields. Its log entries are
-  the commits that held them. Values that were never committed aren't counted.
+  the commits that held them. Values that were never committed aren't counted, and nor is a blank that
+  a version was written with.
 - A run waits up to 10 seconds for another to finish with the store.
 - Every run saves a new copy of the last log file, so even reading needs that much room on the disk.
 - A store's files are private to their user. Any other file in its folder could be a copy, so the store
@@ -58,4 +68,5 @@ SPEC.md is a short brief, so these were decided here.
 - A store is refused if a log file is gone that has held an entry, even just the start of an erasure.
 - An erasure whose receipt was printed counts as lost if either of its two entries is gone. The message
   names the first such receipt and its person, and any damage too.
+- A file's name has quotes in a message, as in `"000003.log" is missing`.
 - Half of a surrogate pair in a value, such as `"\ud800"`, is stored as U+FFFD.
