@@ -1,6 +1,7 @@
 // The history and the sessions that work on it, with snapshot isolation. This is all in memory.
+import ./content { Content }
 import ./field { Field, Name }
-import ./history { Content, History, Version, VersionId, comes_from, must_erase }
+import ./history { History, Version, VersionId, comes_from, must_erase }
 import ./transaction { Place, Refusal, Transaction, Write }
 
 // A stopped transaction's writes are gone. Its session is refused until it commits or aborts, so

@@ -1,13 +1,11 @@
 // Every version of every field, in the order of their commits.
 //
 // Moments count commits: the store is empty at moment 0, and its first commit makes moment 1.
+import ./content { Content }
 import ./field { Field, Name }
 
 // A version's position in the history, which never changes.
 pub type VersionId = Size
-
-// `erased` is the blank marker that an erasure leaves in a value's place.
-pub type Content = value(Text) | deleted | erased
 
 // `source` is the version that this one was copied from.
 pub data Version { field: Field, content: Content, source: VersionId? = none }

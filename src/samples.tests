@@ -1,4 +1,5 @@
 // Shorthand for the tests' fields and versions.
+import ./content { Content, Part }
 import ./field { Field, parse_field }
 import ./history { Version, VersionId }
 
@@ -13,3 +14,8 @@ pub fn copied(field: Str, value: Str, source: VersionId) -> Version {
 }
 
 pub fn deleted(field: Str) -> Version { Version { field: named(field), content: :deleted } }
+
+// A none is a blank part.
+pub fn row(texts: [Text?]) -> Content {
+  :parts(texts.map(part => if part is some(text) { Part.kept(text) } else { Part.erased }))
+}

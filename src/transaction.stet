@@ -1,7 +1,8 @@
 // One session's unfinished work: the snapshot that it sees, what it has read and what it will
 // write.
+import ./content { Content }
 import ./field { Field, Name }
-import ./history { Content, History, Version, VersionId }
+import ./history { History, Version, VersionId }
 
 // Why a step was refused. A refused step changes nothing, except that a commit ends its
 // transaction.

@@ -1,21 +1,13 @@
 // What the commands that read print.
-import json
+import ./content { Content }
 import ./field { Field, Name }
-import ./history { Content, History, VersionId }
+import ./history { History, VersionId }
 import ./script { Lookup }
 import ./transaction { Refusal }
 
-// A value is always quoted, so that none can pass for a marker.
-fn content_text(content: Content?) -> Text {
-  match content {
-    some(:value(value)) => json.encode(value)
-    some(:deleted) => "[deleted]"
-    some(:erased) => "[erased]"
-    none => "[unset]"
-  }
+pub fn field_line(field: Field, content: Content?) -> Text {
+  "{field} = {content?.printed() else "[unset]"}"
 }
-
-pub fn field_line(field: Field, content: Content?) -> Text { "{field} = {content_text(content)}" }
 
 pub fn get(history: History, lookup: Lookup) -> Text {
   field_line(lookup.field, history.read(lookup.field, moment_to_read(history, lookup.at)))
@@ -60,7 +52,7 @@ fn version_name(history: History, id: VersionId) -> Text {
 }
 
 fn version_line(history: History, id: VersionId) -> Text {
-  "{version_name(history, id)} = {content_text(history.versions[id].content)}"
+  "{version_name(history, id)} = {history.versions[id].content.printed()}"
 }
 
 fn moment_to_read(history: History, at: Size?) -> Size {
