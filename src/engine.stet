@@ -228,7 +228,7 @@ pub fn Engine.commit(edit self, session: Name) -> Size? {
     every position, write in committed.writes {
       every person: Text {
         if write.source is some(place)
-            and comes_from(@history.versions, id_of(place, was.versions.size), person) {
+            and comes_from(@history.versions, id_of(place, was.versions.size), 0, person) {
           must_erase(@history.versions, was.versions.size + position, person)
         }
       }

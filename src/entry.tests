@@ -1,4 +1,4 @@
-import ./samples { copied, deleted, named, typed }
+import ./samples { composed, copied, deleted, link, named, typed }
 
 fn commit_of(moment: Size, value: Str) -> Entry {
   :commit(Commit { moment, versions: [typed("ada/email", value)] })
@@ -12,6 +12,16 @@ test "an entry is a line of JSON behind its checksum" {
       + `{"commit":{"moment":3,"versions":[{"field":"desk/mail","content":{"value":"é"},"source":7},`
       + `{"field":"ada/email","content":"deleted"},{"field":"bob/email","content":"erased"}]}}`
       + "\n"
+}
+
+test "a composed version is saved with its links, and a blank part as a bare marker" {
+  rota = composed("desk/rota", ["Mon: ", none], [none, link(7, 2)])
+  logged = Entry.commit(Commit { moment: 3, versions: [rota] })
+  expect encode(logged).cut('\t').1
+    == `{"commit":{"moment":3,"versions":[{"field":"desk/rota",`
+      + `"content":{"parts":[{"kept":"Mon: "},"erased"]},"links":[null,{"version":7,"part":2}]}]}}`
+      + "\n"
+  expect decode(encode(logged)).entries == [logged]
 }
 
 test "entries read back, whatever their values hold" (values: List<Text>) {

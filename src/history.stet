@@ -1,21 +1,36 @@
 // Every version of every field, in the order of their commits.
 //
 // Moments count commits: the store is empty at moment 0, and its first commit makes moment 1.
+import json { Json }
 import ./content { Content }
 import ./field { Field, Name }
 
 // A version's position in the history, which never changes.
 pub type VersionId = Size
 
-// `source` is the version that this one was copied from.
-pub data Version { field: Field, content: Content, source: VersionId? = none }
+// One part of one version.
+pub data Link { version: VersionId, part: Size }
+
+pub data Version {
+  field: Field,
+  content: Content,
+  source: VersionId? = none,  // If it's a copy, the version that it was copied from.
+  links: List<Link?> = [],  // If it was composed, where each part came from. Typed ones have none.
+}
+
+pub Version is Json { omits_defaults = true }
+
+// Returns where a part was taken from, or none if it was typed here.
+pub fn Version.link_of(self, part: Size) -> Link? {
+  if @source is some(version) { Link { version, part } } else { try @links.get(part) }
+}
 
 pub type History {
   pub readonly versions: List<Version> = [],
   commit_ends: List<Size> = [],  // How many versions there were after each commit.
   ids_by_field: Map<Field, List<VersionId>> = Map(),  // Each list is oldest first.
 }
-  claim every id in 0..@versions.size { agrees_with_source(@versions[..id], @versions[id]) }
+  claim every id in 0..@versions.size { follows_sources(@versions, id) }
   claim every field, ids in @ids_by_field {
     every id in ids { id < @versions.size and @versions[id].field == field }
   }
@@ -36,12 +51,31 @@ pub spec fn is_rising(numbers: [Size]) -> Bool {
 // A version that claims to be a copy, and isn't one.
 pub type FalseCopy {}
 
-// A copy comes after its source, and holds no value but its source's. So no copy outlives an erased
-// original.
-fn agrees_with_source(earlier: [Version], version: Version) -> Bool {
-  source = version.source else return true
-  source < earlier.size
-    and (version.content is not :value(_) or version.content == earlier[source].content)
+// A version comes after its sources, and no linked part holds any text but its source's. So none
+// outlives an erased original.
+pub spec fn follows_sources(versions: [Version], id: Int) -> Bool {
+  version = versions.get(id) else return false
+  (if version.source is some(source) { source < id })
+    and every part in 0..version.content.part_count() {
+      if version.link_of(part) is some(link) {
+        link.version < id
+          and if version.content.is_kept(part) {
+            version.content.text_of(part) == versions[link.version].content.text_of(link.part)
+          }
+      }
+    }
+}
+
+fn agrees_with_sources(earlier: [Version], version: Version) -> Bool {
+  if version.source is some(source) and source >= earlier.size { return false }
+  for part in 0..version.content.part_count() {
+    link = version.link_of(part) else continue
+    original = earlier.get(link.version) else return false
+    text = version.content.text_of(part) else continue
+    if original.content.text_of(link.part) != text { return false }
+  }
+
+  true
 }
 
 pub fn History.new() -> History { History {} }
@@ -64,13 +98,9 @@ pub spec fn History.extends(self, was: History) -> Bool {
 pub fn History.append(edit self, take commit: List<Version>) {
   spec was = old self
 
-  // It's refused only for a copy that doesn't follow its source, or holds another value.
+  // It's refused only for a copy or a part that doesn't follow its source, or holds another text.
   spec all = was.versions + old commit
-  claim succeeds == every id in was.versions.size..all.size {
-    if all[id].source is some(source) {
-      source < id and (all[id].content is not :value(_) or all[id].content == all[source].content)
-    }
-  }
+  claim succeeds == every id in was.versions.size..all.size { follows_sources(all, id) }
 
   // It's added whole or not at all.
   claim if fails { identical(self, was) }
@@ -96,7 +126,7 @@ pub fn History.append(edit self, take commit: List<Version>) {
   first_id = @versions.size
   @versions.append(commit)
   for id in first_id..@versions.size {
-    if not agrees_with_source(@versions[..id], @versions[id]) {
+    if not agrees_with_sources(@versions[..id], @versions[id]) {
       @versions.truncate(first_id)
       fail FalseCopy {}
     }
@@ -186,33 +216,44 @@ pub fn History.size_at(self, moment: Size) -> Size {
   if moment == 0 { 0 } else { @commit_ends[moment - 1] }
 }
 
-// Whether a version is in one of the person's fields, or was copied from one by any route.
-pub spec fn comes_from(versions: [Version], id: Int, person: Str) -> Bool {
+// Whether a part is in one of the person's fields, or came through one by any route.
+pub spec fn comes_from(versions: [Version], id: Int, part: Size, person: Str) -> Bool {
   decreases id
 
   0 <= id < versions.size
     and (versions[id].field.owner == person
-      or versions[id].source is some(source)
-        and source < id
-        and comes_from(versions, source, person))
+      or versions[id].link_of(part) is some(link)
+        and link.version < id
+        and comes_from(versions, link.version, link.part, person))
 }
 
-// Whether erasing the person has to blank a version.
+// Whether erasing the person has to blank a part.
+pub spec fn must_blank(versions: [Version], id: Int, part: Size, person: Str) -> Bool {
+  comes_from(versions, id, part, person) and versions[id].content.is_kept(part)
+}
+
+// Whether erasing the person has to blank any part of a version.
 pub spec fn must_erase(versions: [Version], id: Int, person: Str) -> Bool {
-  comes_from(versions, id, person) and versions[id].content is :value(_)
+  0 <= id < versions.size
+    and any part in 0..versions[id].content.part_count() { must_blank(versions, id, part, person) }
 }
 
-// Whether these are the versions of an earlier history from `first_id` on, with just those blanked
-// that erasing the person has to blank.
+// Whether this is an earlier version with the person's parts blanked, and every other in its place.
+pub spec fn is_blanked_version(version: Version, was: [Version], id: Int, person: Str) -> Bool {
+  before = was.get(id) else return false
+  version == Version { ..before, content: version.content }
+    and (must_erase(was, id, person) or version == before)
+    and version.content.part_count() == before.content.part_count()
+    and every part in 0..before.content.part_count() {
+      version.content.text_of(part)
+        == if must_blank(was, id, part, person) { none } else { before.content.text_of(part) }
+    }
+}
+
+// The same, of an earlier history's versions from `first_id` on.
 pub spec fn is_blanked(versions: [Version], first_id: Size, was: History, person: Name) -> Bool {
   every position, version in versions {
-    was.versions.get(first_id + position) is some(before)
-      and version
-        == if must_erase(was.versions, first_id + position, person) {
-          Version { ..before, content: :erased }
-        } else {
-          before
-        }
+    is_blanked_version(version, was.versions, first_id + position, person)
   }
 }
 
@@ -220,23 +261,22 @@ pub spec fn History.is_erasure_of(self, was: History, person: Name) -> Bool {
   @commit_ends == was.commit_ends and is_blanked(@versions, 0, was, person)
 }
 
-// Blanks the person's values and all their copies. Returns the versions that it blanked, oldest
-// first.
+// Blanks each part that's in the person's fields or came through them. Returns the versions that it
+// changed, oldest first.
 pub fn History.erase(edit self, person: Name) -> List<VersionId> {
   spec was = old @versions
   claim @versions.size == was.size and @now() == (old self).now()
-  claim every id in 0..was.size {
-    @versions[id]
-      == if must_erase(was, id, person) { Version { ..was[id], content: :erased } } else { was[id] }
-  }
+  claim every id in 0..was.size { is_blanked_version(@versions[id], was, id, person) }
 
   claim every id in 0..was.size { result.has(id) == must_erase(was, id, person) }
   claim every id in result { id < was.size }
   claim result.size == range_list(0, was.size).count(id => must_erase(was, id, person))
 
-  // None of the person's fields reads as a value, at any moment.
+  // None of the person's fields has a part left, at any moment.
   claim every field: Field, moment: Size {
-    if moment <= @now() and field.owner == person { @read(field, moment) is not some(:value(_)) }
+    if moment <= @now() and field.owner == person and @read(field, moment) is some(content) {
+      not content.has_value()
+    }
   }
 
   // Every read finds the same version as before, so only those that were blanked read differently.
@@ -246,32 +286,27 @@ pub fn History.erase(edit self, person: Name) -> List<VersionId> {
 
   claim @is_erasure_of(old self, person)
 
-  is_theirs = trace_copies(@versions, person)
   var blanked = List<VersionId>()
   for id in 0..@versions.size {
-    if is_theirs[id] and @versions[id].content is :value(_) {
-      @versions[id].content = :erased
-      blanked.push(id)
-    }
+    if erase_parts(edit @versions[id], @versions[..id], person) { blanked.push(id) }
   }
 
   blanked
 }
 
-// Says for each version whether it came from the person. Sources come first, so one pass is enough.
-fn trace_copies(versions: [Version], person: Str) -> List<Bool> {
-  proved require every id, version in versions {
-    if version.source is some(source) { source < id }
+// Returns whether it blanked anything. The person has been erased from the earlier versions, so a
+// part that came through their fields has just lost its original.
+fn erase_parts(edit version: Version, earlier: [Version], person: Str) -> Bool {
+  var is_changed = false
+  for part in 0..version.content.part_count() {
+    if not version.content.is_kept(part) { continue }
+    has_lost_original =
+      version.link_of(part) is some(link) and not earlier[link.version].content.is_kept(link.part)
+    if has_lost_original or version.field.owner == person {
+      version.content.blank(part)
+      is_changed = true
+    }
   }
 
-  claim result.size == versions.size
-  claim every id in 0..versions.size { result[id] == comes_from(versions, id, person) }
-
-  var is_theirs = List<Bool>()
-  for version in versions {
-    is_copy = version.source is some(source) and is_theirs[source]
-    is_theirs.push(is_copy or version.field.owner == person)
-  }
-
-  is_theirs
+  is_changed
 }

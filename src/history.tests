@@ -1,4 +1,4 @@
-import ./samples { copied, deleted, named, typed }
+import ./samples { composed, copied, deleted, link, named, row, typed }
 
 test "each moment reads as it was committed" {
   var history = History.new()
@@ -66,4 +66,37 @@ test "an erased value can't come back as a copy" {
   var history = chain_of_copies()
   _ = history.erase("ada")
   expect history.append([copied("desk/mail", "a", 0)]) fails FalseCopy {}
+}
+
+// The rota is copied to the hall's board, and from there into a note of Cy's.
+fn rota() -> History {
+  var history = History.new()
+  history.append([
+    typed("ada/name", "Ada"),
+    typed("bob/name", "Bob"),
+    composed("desk/rota", ["Ada", ", ", "Bob"], [link(0), none, link(1)]),
+    Version { field: named("hall/board"), content: row(["Ada", ", ", "Bob"]), source: 2 },
+    composed("cy/note", ["See ", "Ada", ", ", "Bob"], [none, link(3, 0), link(3, 1), link(3, 2)]),
+  ])
+
+  history
+}
+
+test "an erasure blanks one person's parts, through copies and compositions" {
+  var history = rota()
+  expect history.erase("ada") == [0, 2, 3, 4]
+  expect history.read(named("cy/note"), 1) == row(["See ", none, ", ", "Bob"])
+  expect history.erase("ada") == []
+
+  expect history.erase("desk") == [2, 3, 4]
+  expect history.read(named("cy/note"), 1) == row(["See ", none, none, none])
+  expect history.read(named("bob/name"), 1) == :value("Bob")
+}
+
+test "a part has to follow its source, and match it" {
+  var history = rota()
+  _ = history.erase("ada")
+  false_link = each(link(0), link(1), link(2, 0), link(2, 3), link(5))
+  expect history.append([composed("desk/note", ["Ada"], [false_link])]) fails FalseCopy {}
+  history.append([composed("desk/note", [none, "Bob"], [link(2, 0), link(2, 2)])])
 }

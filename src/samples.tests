@@ -1,7 +1,7 @@
 // Shorthand for the tests' fields and versions.
 import ./content { Content, Part }
 import ./field { Field, parse_field }
-import ./history { Version, VersionId }
+import ./history { Link, Version, VersionId }
 
 pub fn named(text: Str) -> Field { parse_field(text) else panic("not a field") }
 
@@ -18,4 +18,10 @@ pub fn deleted(field: Str) -> Version { Version { field: named(field), content: 
 // A none is a blank part.
 pub fn row(texts: [Text?]) -> Content {
   :parts(texts.map(part => if part is some(text) { Part.kept(text) } else { Part.erased }))
+}
+
+pub fn link(version: VersionId, part: Size = 0) -> Link { Link { version, part } }
+
+pub fn composed(field: Str, texts: [Text?], links: [Link?]) -> Version {
+  Version { field: named(field), content: row(texts), links }
 }
