@@ -24,6 +24,11 @@ pub fn parse_field(text: Str) -> Field? {
   Field { owner: try parse_name(owner), name: try parse_name(try name) }
 }
 
+// A field, and optionally a past moment at which to read it.
+pub data Lookup { field: Field, at: Size? = none }
+
+pub fn parse_moment(text: Str) -> Size? { Size.of(try text.parse_digits(10)) }
+
 expect parse_field("ada/form.email") == Field { owner: "ada", name: "form.email" }
 
 test "a field needs one owner and one name, in lower case" {

@@ -1,9 +1,6 @@
 // The lines of a script. README.md lists them.
 import json
-import ./field { Field, Name, parse_field, parse_name }
-
-// A field, and optionally a past moment at which to read it.
-pub data Lookup { field: Field, at: Size? = none }
+import ./field { Field, Lookup, Name, parse_field, parse_moment, parse_name }
 
 // What a session can do.
 pub type Step =
@@ -98,7 +95,4 @@ fn name_in(word: Str) -> Name { parse_name(word) else fail Mistake.bad_name }
 
 fn field_in(word: Str) -> Field { parse_field(word) else fail Mistake.bad_field }
 
-fn moment_in(word: Str) -> Size {
-  number = word.parse_digits(10) else fail Mistake.bad_moment
-  Size.of(number) else fail Mistake.bad_moment
-}
+fn moment_in(word: Str) -> Size { parse_moment(word) else fail Mistake.bad_moment }

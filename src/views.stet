@@ -1,8 +1,7 @@
 // What the commands that read print.
 import ./content { Content }
-import ./field { Field, Name }
+import ./field { Field, Lookup, Name }
 import ./history { History, VersionId }
-import ./script { Lookup }
 import ./transaction { Refusal }
 
 pub fn field_line(field: Field, content: Content?) -> Text {
