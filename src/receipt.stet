@@ -5,7 +5,7 @@ import ./field { Name }
 pub data Receipt {
   number: Size,
   person: Name,
-  versions: Size,  // The values that were blanked, in the person's fields and elsewhere.
+  versions: Size,  // Those that had a part blanked, in the person's fields and elsewhere.
   copies: Size,    // Those of the versions that were in other owners' fields.
   log_entries: Size,
   files: Size,

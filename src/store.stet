@@ -8,6 +8,7 @@ import ./entry { Commit, Entry }
 import ./field { Name }
 import ./history { History, VersionId, is_blanked, must_erase }
 import ./log_files { Checkpoint, FoundLog, LogFiles, OutOfPlace, Problem }
+import ./markers { PastErasure }
 import ./receipt { Receipt }
 import ./transaction { Refusal }
 
@@ -31,6 +32,7 @@ type Replay {
   receipts: List<Receipt> = [],
   erased_at: Map<Name, Size> = Map(),  // The moment of each person's latest confirmed erasure.
   unconfirmed: Receipt? = none,
+  erasures: List<PastErasure> = [],  // Confirmed or not.
 }
   claim @commit_files.size == @history.now()
   claim every _, moment in @erased_at { moment <= @history.now() }
@@ -127,6 +129,8 @@ fn Replay.apply(edit self, file: Int, found: Entry) {
     }
     :erasure_begun(receipt) => {
       if @unconfirmed is not none or receipt.number != @receipts.size + 1 { fail OutOfPlace {} }
+      end = @history.versions.size
+      @erasures.push(PastErasure { person: receipt.person, end, versions: receipt.versions })
       @unconfirmed = receipt
     }
     :erasure_confirmed(number) => {
@@ -156,8 +160,7 @@ fn Replay.blank_the_rest(edit self) -> List<VersionId> {
 
 // This notices a file that was put back from before an erasure, with the values in it.
 fn Replay.markers_match_receipts(self) -> Bool {
-  @history.versions.count(version => version.content is :erased)
-    == @receipts.sum(receipt => receipt.versions) + (@unconfirmed?.versions else 0)
+  markers.match_receipts(@history.versions, @erasures)
 }
 
 // A file from another copy of the store may have the right number of markers, in the wrong places.
@@ -167,7 +170,7 @@ fn Replay.has_erased_value(self) -> Bool {
   }
 
   for id, version in @history.versions {
-    if version.content is :value(_)
+    if version.content.has_value()
         and @erased_at.get(version.field.owner) is some(moment)
         and id < @history.size_at(moment) {
       return true
