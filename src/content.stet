@@ -4,6 +4,10 @@ import json
 // `erased` is the blank marker that an erasure leaves in a part's place.
 pub type Part = kept(Text) | erased
 
+pub fn Part.byte_count(self) -> Size {
+  if self is :kept(text) { text.size } else { 0 }
+}
+
 // `value` and `erased` are rows of one part, as `set` writes. A deletion has no parts.
 pub type Content = value(Text) | deleted | erased | parts(List<Part>)
 
@@ -22,6 +26,10 @@ pub fn Content.text_of(self, part: Int) -> Str? {
     :parts(parts) if parts.get(part) is some(:kept(text)) => text
     else => none
   }
+}
+
+pub fn Content.part_at(self, part: Int) -> Part {
+  if @text_of(part) is some(text) { :kept(text) } else { :erased }
 }
 
 pub fn Content.is_kept(self, part: Int) -> Bool { @text_of(part) is not none }

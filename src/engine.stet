@@ -2,6 +2,7 @@
 import ./content { Content }
 import ./field { Field, Name }
 import ./history { History, Version, VersionId, comes_from, must_erase }
+import ./template { Piece }
 import ./transaction { Place, Refusal, Transaction, Write }
 
 // A stopped transaction's writes are gone. Its session is refused until it commits or aborts, so
@@ -13,11 +14,11 @@ type Session = open(Transaction) | stopped
 pub data Erasure { blanked: List<VersionId>, stopped: List<Name> }
 
 pub type Engine { pub readonly history: History, sessions: Map<Name, Session> = Map() }
-  // No transaction that's still open has read a value that is now erased.
+  // No transaction that's still open has read a value that is now all blank.
   claim every _, session in @sessions {
     if session is :open(transaction) {
       every id in transaction.values_read {
-        id < @history.versions.size and @history.versions[id].content is :value(_)
+        id < @history.versions.size and @history.versions[id].content.has_value()
       }
     }
   }
@@ -39,7 +40,7 @@ pub type Engine { pub readonly history: History, sessions: Map<Name, Session> = 
       }
     }
   }
-  // No step makes a transaction forget a read, and only `get` and `copy` count as reads.
+  // No step makes a transaction forget a read, and only `get`, `copy` and `compose` count as reads.
   claim every method {
     every name, session in old @sessions {
       if session is :open(was) and @sessions.get(name) is some(:open(now)) {
@@ -47,7 +48,7 @@ pub type Engine { pub readonly history: History, sessions: Map<Name, Session> = 
       }
     }
   }
-  claim every method except [get, copy_value] {
+  claim every method except [get, copy_value, compose] {
     every name, session in @sessions {
       if session is :open(now) {
         every id in now.values_read {
@@ -171,13 +172,21 @@ pub fn Engine.copy_value(edit self, session: Name, from: Field, at: Size?, take 
   claim every place: Place? {
     if (old self).transaction(session) is some(was)
         and was.sees(@history, from, at, place)
-        and was.content_at(@history, place) is some(:value(_)) {
+        and was.content_at(@history, place) is some(content)
+        and content.has_value() {
       succeeds
     }
   }
 
   edit transaction = open_transaction(edit @sessions, session)
   transaction.copy_value(@history, from, at, to)
+}
+
+pub fn Engine.compose(edit self, session: Name, take field: Field, template: [Piece]) {
+  claim @keeps_others(old self, session)
+
+  edit transaction = open_transaction(edit @sessions, session)
+  transaction.compose(@history, field, template)
 }
 
 // The id of what's at a place, once a transaction's writes have become the versions from `first_id`
@@ -283,9 +292,10 @@ pub fn Engine.erase(edit self, person: Name) -> Erasure {
   }
 
   blanked = @history.erase(person)
+  blanked_set = Set.of(blanked)
   var stopped = List<Name>()
   for name, edit session in @sessions {
-    if session is :open(transaction) and transaction.must_stop(@history, person) {
+    if session is :open(transaction) and transaction.must_stop(blanked_set, person) {
       session = :stopped
       stopped.push(name)
     }

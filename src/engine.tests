@@ -1,4 +1,5 @@
-import ./samples { copied, named, typed }
+import ./samples { composed, copied, link, named, row, typed }
+import ./template { parse_template }
 
 // Ada's address is "old" at moment 1 and "new" at moment 2. Ann and Ben have each begun.
 fn desk() -> Engine {
@@ -98,4 +99,59 @@ test "a snapshot from before an erasure shows only the marker" {
 
   expect engine.erase("ada").stopped == []
   expect engine.commit("ann") is none
+}
+
+fn Engine.write_up(edit self, field: Str, template: Str) {
+  @compose("ann", named(field), parse_template(template) else panic("not a template"))
+}
+
+test "each part that's filled in is linked to its source" {
+  var engine = desk()
+  engine.write_up("desk/to", `To {ada/email at 1}`)
+  engine.write_up("desk/to", `{desk/to}{bob/email}`)
+  engine.write_up("desk/empty", "")
+
+  engine.set("ben", named("bob/phone"), "555")  // This takes the id that Ann would have had.
+  expect engine.commit("ben") == 3 and engine.commit("ann") == 4
+  expect engine.history.versions[4..] == [
+    composed("desk/to", ["To ", "old"], [none, link(0)]),
+    composed("desk/to", ["To ", "old", "bob's"], [link(4, 0), link(4, 1), link(1)]),
+    typed("desk/empty", ""),
+  ]
+}
+
+test "a composed value may have 1,000,000 bytes and 1,000 parts, blank or not" {
+  var engine = desk()
+  engine.set("ann", named("desk/half"), "é".repeat(250_000))
+  engine.write_up("desk/full", `{desk/half}{desk/half}`)
+  expect engine.write_up("desk/over", `{desk/full}!`) fails Refusal.too_large
+  expect engine.write_up("desk/over", "a".repeat(1_000_001)) fails Refusal.too_large
+
+  engine.write_up("desk/many", `{ada/email}`.repeat(998) + "!")
+  expect engine.commit("ann") == 3 and engine.erase("ada").stopped == []
+  engine.begin("ann")
+  engine.write_up("desk/many", `{desk/many}!`)
+  expect engine.write_up("desk/many", `{desk/many}!`) fails Refusal.too_large
+}
+
+test "the leftmost bad reference is refused before the size, and nothing is read or written" {
+  var engine = desk()
+  long = `{ada/email}`.repeat(1001)
+  expect engine.write_up("ada/x", long + `{cy/a}{bob/email at 9}`) fails Refusal.no_value
+  expect engine.write_up("ada/x", long + `{bob/email at 9}{cy/a}`) fails Refusal.future
+  expect engine.write_up("ada/x", long) fails Refusal.too_large
+  expect engine.erase("ada").stopped == [] and engine.commit("ann") is none
+}
+
+test "a partly blank value stops its reader only if it loses another part" {
+  var engine = desk()
+  engine.write_up("desk/both", `{ada/email}{bob/email}.`)
+  expect engine.commit("ann") == 3
+  _ = engine.erase("ada")
+
+  engine.begin("ann")
+  engine.write_up("hall/note", `{desk/both}`)
+  expect engine.erase("ada").stopped == []
+  expect engine.get("ann", named("hall/note")) == row([none, "bob's", "."])
+  expect engine.erase("bob").stopped == ["ann"]
 }

@@ -1,8 +1,13 @@
 // One session's unfinished work: the snapshot that it sees, what it has read and what it will
 // write.
-import ./content { Content }
-import ./field { Field, Name }
-import ./history { History, Version, VersionId }
+import ./content { Content, Part }
+import ./field { Field, Lookup, Name }
+import ./history { History, Link, Version, VersionId }
+import ./template { Piece }
+
+// These limit what `compose` builds.
+const max_bytes = 1_000_000
+const max_parts = 1000
 
 // Why a step was refused. A refused step changes nothing, except that a commit ends its
 // transaction.
@@ -11,6 +16,7 @@ pub table Refusal | message: Str {
   already_open    | "a transaction is already open"
   future          | "that moment hasn't come yet"
   no_value        | "there's no value to copy"
+  too_large       | "the value would be too large"
   conflict        | "another commit changed the same field first"
   stopped         | "an erasure stopped this transaction"
   nothing_held    | "the store holds no value of that person's"
@@ -19,7 +25,19 @@ pub table Refusal | message: Str {
 // Where a value was found: in the history, or at a position in the transaction's own writes.
 pub type Place = committed(VersionId) | pending(Size)
 
-pub data Write { field: Field, content: Content, source: Place? = none }
+// One part of the value at a place.
+pub data PartPlace { place: Place, part: Size }
+
+// A version to be, whose sources may not have their ids yet.
+pub data Write {
+  field: Field,
+  content: Content,
+  source: Place? = none,
+  links: List<PartPlace?> = [],
+}
+
+// A part of a value that's being composed, and where it was taken from.
+pub data Filling { part: Part, link: PartPlace? = none }
 
 pub type Transaction {
   pub readonly snapshot: Size,
@@ -33,6 +51,7 @@ pub type Transaction {
   }
   claim every position, write in @writes {
     has_known_source(write, @writes[..position], @values_read)
+      and has_known_links(write, @writes[..position], @values_read)
   }
   // A write is never changed, so a copy keeps its link.
   claim every method {
@@ -46,9 +65,22 @@ pub type Transaction {
 // A copy holds a value. Its source is a version that was read, or an earlier write of that value.
 spec fn has_known_source(write: Write, earlier: [Write], values_read: Set<VersionId>) -> Bool {
   source = write.source else return true
-  write.content is :value(_) and match source {
+  write.content.has_value() and match source {
     :committed(id) => values_read.has(id)
     :pending(position) => position < earlier.size and earlier[position].content == write.content
+  }
+}
+
+// The same goes for the source of each part that was filled in.
+spec fn has_known_links(write: Write, earlier: [Write], values_read: Set<VersionId>) -> Bool {
+  every part, link in write.links {
+    if link is some(from) {
+      match from.place {
+        :committed(id) => values_read.has(id)
+        :pending(position) => position < earlier.size
+          and earlier[position].content.text_of(from.part) == write.content.text_of(part)
+      }
+    }
   }
 }
 
@@ -91,7 +123,7 @@ pub spec fn Transaction.is_copy(
   write: Write,
 ) -> Bool {
   @sees(history, from, at, write.source)
-    and write.content is :value(_)
+    and write.content.has_value()
     and write.content == @content_at(history, write.source)
 }
 
@@ -130,10 +162,55 @@ pub fn Transaction.copy_value(edit self, history: History, from: Field, at: Size
     @writes == old @writes
   }
 
-  source = @locate(history, from, at) else fail Refusal.no_value
+  source = @locate_value(history, from, at)
   content = @read(history, source)
-  if content is not :value(_) { fail Refusal.no_value }
   @write(Write { field: to, content, source })
+}
+
+pub fn Transaction.compose(edit self, history: History, take field: Field, template: [Piece]) {
+  sources = @locate_references(history, template)
+  fillings = @fill(history, template)
+  if template is [:text(text)] { return @set(field, text) }
+
+  // Nothing counts as a read until the line can't be refused.
+  for source in sources { @note_read(history, source) }
+  content = Content.parts(fillings.map(filling => filling.part))
+  @write(Write { field, content, links: fillings.map(filling => filling.link) })
+}
+
+fn Transaction.locate_references(self, history: History, template: [Piece]) -> List<Place> {
+  var places = List<Place>()
+  for piece in template {
+    if piece is :reference(from) { places.push(@locate_value(history, from.field, from.at)) }
+  }
+
+  places
+}
+
+// It gives up as soon as it's over a limit, since a short template can name a great deal of text.
+fn Transaction.fill(self, history: History, template: [Piece]) -> List<Filling> {
+  var fillings = List<Filling>(), bytes = 0
+  for piece in template {
+    added = @fill_piece(history, piece)
+    bytes += added.sum(filling => filling.part.byte_count())
+    fillings.append(added)
+    if bytes > max_bytes or fillings.size > max_parts { fail Refusal.too_large }
+  }
+
+  fillings
+}
+
+fn Transaction.fill_piece(self, history: History, piece: Piece) -> List<Filling> {
+  match piece {
+    :text(text) => [Filling { part: :kept(text) }]
+    :reference(from) => {
+      place = @locate_value(history, from.field, from.at)
+      content = @peek(history, place)
+      List.filled_by(content.part_count(), part => {
+        Filling { part: content.part_at(part), link: PartPlace { place, part } }
+      })
+    }
+  }
 }
 
 // The first of two overlapping transactions to commit a field wins.
@@ -144,10 +221,9 @@ pub fn Transaction.has_conflict(self, history: History) -> Bool {
 }
 
 // Whether the transaction could write the person's values back, given that they've just been erased
-// from this history.
-pub fn Transaction.must_stop(self, history: History, person: Name) -> Bool {
-  @values_read.any(id => history.versions[id].content is :erased)
-    or @writes.any(write => write.field.owner == person)
+// from these versions.
+pub fn Transaction.must_stop(self, blanked: Set<VersionId>, person: Name) -> Bool {
+  @values_read.any(id => blanked.has(id)) or @writes.any(write => write.field.owner == person)
 }
 
 // Returns the writes as versions, the first of which will get this id.
@@ -155,11 +231,18 @@ pub fn Transaction.versions(self, first_id: VersionId) -> List<Version> {
   @writes.map(write => Version {
     field: write.field,
     content: write.content,
-    source: write.source.map(source => match source {
-      :committed(id) => id
-      :pending(position) => first_id + position
-    }),
+    source: write.source.map(source => source.id(first_id)),
+    links: write.links.map(link => link.map(from => {
+      Link { version: from.place.id(first_id), part: from.part }
+    })),
   })
+}
+
+fn Place.id(self, first_id: VersionId) -> VersionId {
+  match self {
+    :committed(id) => id
+    :pending(position) => first_id + position
+  }
 }
 
 fn Transaction.locate(self, history: History, field: Field, at: Size?) -> Place? {
@@ -172,30 +255,43 @@ fn Transaction.locate(self, history: History, field: Field, at: Size?) -> Place?
   :committed(try history.find(field, moment))
 }
 
-// Every value that a transaction sees comes through here, so that an erasure can tell who has seen
-// it.
-fn Transaction.read(edit self, history: History, place: Place) -> Content {
+// Finds something to copy or to fill in.
+fn Transaction.locate_value(self, history: History, field: Field, at: Size?) -> Place {
+  place = @locate(history, field, at) else fail Refusal.no_value
+  if not @peek(history, place).has_value() { fail Refusal.no_value }
+  place
+}
+
+fn Transaction.peek(self, history: History, place: Place) -> read Content {
   match place {
     :pending(position) => @writes[position].content
-    :committed(id) => {
-      content = history.versions[id].content
-      if content is :value(_) { @values_read.add(id) }
-      content
-    }
+    :committed(id) => history.versions[id].content
   }
+}
+
+fn Transaction.read(edit self, history: History, place: Place) -> Content {
+  @note_read(history, place)
+  @peek(history, place)
+}
+
+// Every value that a transaction shows or uses is noted, so that an erasure can tell who has seen
+// it.
+fn Transaction.note_read(edit self, history: History, place: Place) {
+  if place is :committed(id) and history.versions[id].content.has_value() { @values_read.add(id) }
 }
 
 // If a committed value is at this place, it's among those that the transaction has read.
 pub spec fn Transaction.has_noted(self, history: History, place: Place?) -> Bool {
   if place is some(:committed(id))
       and id < history.versions.size
-      and history.versions[id].content is :value(_) {
+      and history.versions[id].content.has_value() {
     @values_read.has(id)
   }
 }
 
 fn Transaction.write(edit self, take write: Write) {
   proved require has_known_source(write, @writes, @values_read)
+  proved require has_known_links(write, @writes, @values_read)
 
   @latest_writes[write.field] = @writes.size
   @writes.push(write)
