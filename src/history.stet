@@ -25,6 +25,11 @@ pub fn Version.link_of(self, part: Size) -> Link? {
   if @source is some(version) { Link { version, part } } else { try @links.get(part) }
 }
 
+// Returns the versions that its template named, in order. Each of them brought one first part.
+pub fn Version.references(self) -> List<VersionId> {
+  @links.filter_map(link => if link?.part == 0 { link?.version } else { none })
+}
+
 pub type History {
   pub readonly versions: List<Version> = [],
   commit_ends: List<Size> = [],  // How many versions there were after each commit.

@@ -36,7 +36,7 @@ fn perform(edit store: Store, command: Command) {
     :get(lookup) => Console.print(views.get(store.engine.history, lookup))
     :show(owner, at) => print_all(views.show(store.engine.history, owner, at))
     :history(field) => print_all(views.versions(store.engine.history, field))
-    :trace(lookup) => print_all(views.origins(store.engine.history, lookup))
+    :trace(lookup) => views.origins(store.engine.history, lookup, line => Console.print(line))
     :erase(person) => match store.erase(person) {
       :now(receipt, stopped) => {
         for session in stopped { Console.print("{session}: stopped by the erasure") }
@@ -63,6 +63,7 @@ fn take_step(edit store: Store, session: Name, step: Step) {
     }
     :set(field, value) => store.engine.set(session, field, value)
     :copy_value(from, to) => store.engine.copy_value(session, from.field, from.at, to)
+    :compose(field, template) => store.engine.compose(session, field, template)
     :delete(field) => store.engine.delete(session, field)
     :commit => match store.commit(session) {
       some(moment) => Console.print("{session}: committed moment {moment}")

@@ -1,6 +1,7 @@
 // The lines of a script. README.md lists them.
 import json
 import ./field { Field, Lookup, Name, parse_field, parse_moment, parse_name }
+import ./template { Piece, parse_template }
 
 // What a session can do.
 pub type Step =
@@ -8,6 +9,7 @@ pub type Step =
   | get(Lookup)
   | set(Field, Text)
   | copy_value(from: Lookup, to: Field)
+  | compose(Field, List<Piece>)
   | delete(Field)
   | commit
   | abort
@@ -29,6 +31,7 @@ pub table Mistake | message: Str {
   bad_field       | "expected a field in lower case, such as ada/application.email"
   bad_moment      | "expected a moment, such as 3"
   bad_value       | "expected one value in double quotes, written as in JSON"
+  bad_template    | "a brace in a template has to be doubled, or be part of \{FIELD} or \{FIELD at N}"
   no_newline      | "expected a newline after `erase PERSON`, which may be cut short"
 }
 
@@ -66,7 +69,12 @@ pub fn parse(bytes: [u8]) -> Command? {
 fn parse_step(words: [Str], quoted: Str) -> Step {
   if words is ["set", field, ..] {
     if words.size > 2 { fail Mistake.bad_value }
-    return :set(field_in(field), json.try_decode<Text>(quoted) else fail Mistake.bad_value)
+    return :set(field_in(field), text_in(quoted))
+  }
+
+  if words is ["compose", field, ..] {
+    if words.size > 2 { fail Mistake.bad_value }
+    return :compose(field_in(field), parse_template(text_in(quoted)) else fail Mistake.bad_template)
   }
 
   if not quoted.is_empty() { fail Mistake.unknown }
@@ -90,6 +98,8 @@ fn lookup_in(words: [Str]) -> Lookup {
     else => fail Mistake.unknown
   }
 }
+
+fn text_in(quoted: Str) -> Text { json.try_decode<Text>(quoted) else fail Mistake.bad_value }
 
 fn name_in(word: Str) -> Name { parse_name(word) else fail Mistake.bad_name }
 

@@ -7,6 +7,11 @@ test "each step of a session" {
   expect parse(`  ann:  set ada/email "a: #1" `) == :step("ann", :set(email, "a: #1"))
   expect parse("ann: copy ada/email at 2 to desk/mail")
     == :step("ann", :copy_value(Lookup { field: email, at: 2 }, named("desk/mail")))
+  expect parse(`ann: compose desk/mail "To \u007bada/email}"`)
+    == :step("ann", :compose(named("desk/mail"), [
+      :text("To "),
+      :reference(Lookup { field: email }),
+    ]))
   expect parse("ann: delete ada/email") == :step("ann", :delete(email))
   expect parse("ann: commit") == :step("ann", :commit)
   expect parse("ann: abort") == :step("ann", :abort)
@@ -27,6 +32,8 @@ test "mistakes" {
   expect parse("get email") fails :bad_field
   expect parse("get a/b at {each("-1", "x", "99999999999999999999")}") fails :bad_moment
   expect parse("ann: set a/b {each("", "c", `"c`, `"c" d`, `c "d"`)}") fails :bad_value
+  expect parse("ann: compose a/b {each("", "c", `"c`, `"c" d`, `c "d"`)}") fails :bad_value
+  expect parse(`ann: compose a/b "{c}"`) fails :bad_template
 }
 
 test "an erase line needs its newline" {
@@ -40,11 +47,13 @@ table Word   | text: Str {
   get        | "get"
   set        | "set"
   copy_value | "copy"
+  compose    | "compose"
   at         | "at"
   to         | "to"
   field      | "a/b"
   number     | "1"
   value      | `"é"`
+  template   | `"é{a/b}"`
   quote      | `"`
 }
 

@@ -1,7 +1,7 @@
 // What the commands that read print.
 import ./content { Content }
 import ./field { Field, Lookup, Name }
-import ./history { History, VersionId }
+import ./history { History, Version, VersionId }
 import ./transaction { Refusal }
 
 pub fn field_line(field: Field, content: Content?) -> Text {
@@ -33,17 +33,29 @@ pub fn versions(history: History, field: Field) -> List<Text> {
   ids.map(id => version_line(history, id))
 }
 
-// Follows a value back through each copy, to where it was first typed.
-pub fn origins(history: History, lookup: Lookup) -> List<Text> {
-  moment = moment_to_read(history, lookup.at)
-  var id = history.find(lookup.field, moment) else return [field_line(lookup.field, none)]
-  var lines: List<Text> = [version_line(history, id)]
-  while history.versions[id].source is some(source) {
-    id = source
-    lines.push("  copied from {version_name(history, id)}")
-  }
+// A line of a trace.
+data Origin { id: VersionId, is_reference: Bool, depth: Size }
 
-  lines
+// Follows a value back through each copy and reference, to where it was first typed. The lines
+// aren't collected, since a trace can be far larger than the history.
+pub fn origins(history: History, lookup: Lookup, print: fn(Str)) {
+  moment = moment_to_read(history, lookup.at)
+  id = history.find(lookup.field, moment) else return print(field_line(lookup.field, none))
+  print(version_line(history, id))
+
+  var waiting = origins_of(history.versions[id], depth: 1).reversed()
+  while waiting.pop() is some(origin) {
+    verb = if origin.is_reference { "built" } else { "copied" }
+    print("{"  ".repeat(origin.depth)}{verb} from {version_name(history, origin.id)}")
+
+    depth = if origin.is_reference { origin.depth + 1 } else { origin.depth }
+    waiting.append(origins_of(history.versions[origin.id], depth).reversed())
+  }
+}
+
+fn origins_of(version: Version, depth: Size) -> List<Origin> {
+  if version.source is some(id) { return [Origin { id, is_reference: false, depth }] }
+  version.references().map(id => Origin { id, is_reference: true, depth })
 }
 
 fn version_name(history: History, id: VersionId) -> Text {
