@@ -1,16 +1,42 @@
 // A slow, plain model of the store, which shares no code with it. It keeps a whole snapshot for
-// each moment, and where the store follows links between versions, each value here carries a list
-// of the fields that it has been in. Its methods return what the program should print.
+// each moment, and where the store follows links between versions, each part here carries the
+// owners whose fields it has been in. Its methods return what the program should print.
 
 // A field that a value was written to. It has no moment until it's committed.
 data Stop { field: Text, moment: Int? = none }
 
-// `route` has every field that the value has been in, ending with the one that it's in now.
-data Cell { text: Text, route: List<Stop> = [] }
+// A line of a trace.
+data Origin { label: Text, stop: Stop }
 
-fn Cell.people(self) -> Set<Text> { Set.of(@route.map(stop => owner(stop.field))) }
+// A blank one has no text.
+data Part { text: Text?, people: Set<Text> = Set() }
 
-fn Cell.is_value(self) -> Bool { @text.starts_with("\"") }
+// `route` is the value's trace, beginning with the field that it's in now. A deletion has no parts.
+data Cell { parts: List<Part> = [], route: List<Origin> = [] }
+
+fn Cell.is_value(self) -> Bool { @parts.any(part => part.text is not none) }
+
+// The tests' texts need no escapes.
+fn Cell.text(self) -> Text {
+  if @parts.is_empty() { return "[deleted]" }
+  var shown = ""
+  for part in @parts {
+    if part.text is some(text) {
+      shown = if shown.strip_suffix("\"") is some(open) {
+        "{open}{text}\""
+      } else {
+        "{shown} \"{text}\""
+      }
+    } else if not shown.ends_with("]") {
+      shown += " [erased]"
+    }
+  }
+
+  shown.trim_start()
+}
+
+// What a template is made of. No text is empty or follows another.
+pub type Item = text(Text) | reference(field: Text, at: Int?)
 
 data Write { field: Text, cell: Cell }
 
@@ -34,8 +60,8 @@ pub fn Model.now(self) -> Int { @commits.size }
 
 pub fn Model.is_in_transaction(self, session: Str) -> Bool { @sessions.has(session) }
 
-pub fn Model.versions_holding(self, quoted: Str) -> Int {
-  @commits.sum(writes => writes.count(write => write.cell.text == quoted))
+pub fn Model.parts_holding(self, text: Str) -> Int {
+  @commits.sum(writes => writes.sum(write => write.cell.parts.count(part => part.text == text)))
 }
 
 pub fn Model.begin(edit self, session: Str) {
@@ -60,39 +86,84 @@ fn Model.work(self, session: Str) -> Work {
 
 fn owner(field: Str) -> Text { field.cut('/').0 }
 
-fn Model.read(edit self, session: Str, field: Str, at: Int?) -> Cell {
+fn Model.look(self, session: Str, field: Str, at: Int?) -> Cell? {
   work = @work(session)
   if at is some(moment) and moment > work.snapshot {
     fail Refused { reason: "that moment hasn't come yet" }
   }
 
-  var cell = @snapshots[at else work.snapshot].get(field) else Cell { text: "[unset]" }
+  var cell: Cell? = @snapshots[at else work.snapshot].get(field)
   for write in work.writes {
     if at is none and write.field == field { cell = write.cell }
   }
 
-  if cell.is_value() { @sessions[session].people_touched.add_all(cell.people()) }
   cell
+}
+
+fn Model.look_for_value(self, session: Str, field: Str, at: Int?) -> Cell {
+  if @look(session, field, at) is some(cell) and cell.is_value() { return cell }
+  fail Refused { reason: "there's no value to copy" }
+}
+
+pub fn Model.can_copy(self, session: Str, field: Str, at: Int?) -> Bool {
+  _ = @look_for_value(session, field, at) catch _ { return false }
+  true
+}
+
+fn Model.touch(edit self, session: Str, cell: Cell) {
+  for part in cell.parts {
+    if part.text is not none { @sessions[session].people_touched.add_all(part.people) }
+  }
 }
 
 fn Model.write(edit self, session: Str, field: Str, take cell: Cell) {
   _ = @work(session)
-  cell.route.push(Stop { field })
+  @touch(session, cell)
+  for edit part in cell.parts { part.people.add(owner(field)) }
+  cell.route.insert(0, Origin { label: "", stop: Stop { field } })
   @sessions[session].people_touched.add(owner(field))
   @sessions[session].writes.push(Write { field, cell })
 }
 
 pub fn Model.get(edit self, session: Str, field: Str, at: Int?) -> Text {
-  "{session}: {field} = {@read(session, field, at).text}\n"
+  cell = @look(session, field, at) else return "{session}: {field} = [unset]\n"
+  @touch(session, cell)
+  "{session}: {field} = {cell.text()}\n"
 }
 
 pub fn Model.set(edit self, session: Str, field: Str, text: Str) {
-  @write(session, field, Cell { text })
+  @write(session, field, Cell { parts: [Part { text }] })
 }
 
+pub fn Model.delete(edit self, session: Str, field: Str) { @write(session, field, Cell {}) }
+
 pub fn Model.copy_value(edit self, session: Str, from: Str, at: Int?, to: Str) {
-  cell = @read(session, from, at)
-  if not cell.is_value() { fail Refused { reason: "there's no value to copy" } }
+  var cell = @look_for_value(session, from, at)
+  cell.route[0].label = "  copied from "
+  @write(session, to, cell)
+}
+
+pub fn Model.compose(edit self, session: Str, to: Str, items: [Item]) {
+  var cell = Cell {}
+  for item in items {
+    match item {
+      :text(text) => cell.parts.push(Part { text })
+      :reference(field, at) => {
+        source = @look_for_value(session, field, at)
+        cell.parts += source.parts
+        cell.route.push(Origin { label: "  built from ", stop: source.route[0].stop })
+        cell.route += source.route[1..].map(origin => Origin {
+          ..origin,
+          label: "  {origin.label}",
+        })
+      }
+    }
+  }
+
+  if cell.parts.size > 1000 or cell.parts.sum(part => part.text?.size else 0) > 1_000_000 {
+    fail Refused { reason: "the value would be too large" }
+  }
+
   @write(session, to, cell)
 }
 
@@ -112,7 +183,7 @@ pub fn Model.commit(edit self, session: Str) -> Text {
   if work.writes.is_empty() { return "{session}: committed, with nothing to write\n" }
   var snapshot = @snapshots[@now()]
   for edit write in work.writes {
-    for edit stop in write.cell.route { stop.moment = stop.moment else (@now() + 1) }
+    for edit line in write.cell.route { line.stop.moment = line.stop.moment else (@now() + 1) }
     snapshot[write.field] = write.cell
   }
 
@@ -122,9 +193,12 @@ pub fn Model.commit(edit self, session: Str) -> Text {
 }
 
 fn Cell.erase(edit self, person: Str) -> Bool {
-  is_theirs = @is_value() and @people().has(person)
-  if is_theirs { @text = "[erased]" }
-  is_theirs
+  before = copy @parts
+  for edit part in @parts {
+    if part.people.has(person) { part.text = none }
+  }
+
+  @parts != before
 }
 
 fn counted(count: Int, one: Str, many: Str) -> Text {
@@ -180,7 +254,7 @@ fn Model.snapshot(self, at: Int?) -> Map<Text, Cell> {
 }
 
 pub fn Model.get_committed(self, field: Str, at: Int?) -> Text {
-  "{field} = {@snapshot(at).get(field)?.text else "[unset]"}\n"
+  "{field} = {@snapshot(at).get(field)?.text() else "[unset]"}\n"
 }
 
 pub fn Model.show(self, person: Str?, at: Int?) -> Text {
@@ -188,7 +262,7 @@ pub fn Model.show(self, person: Str?, at: Int?) -> Text {
   var printed = "moment {at else @now()}\n"
   for field in snapshot.keys().sorted_by(field => (owner(field), field[..])) {
     if person is some(name) and not field.starts_with("{name}/") { continue }
-    text = snapshot[field].text
+    text = snapshot[field].text()
     if text != "[deleted]" { printed += "  {field} = {text}\n" }
   }
 
@@ -199,7 +273,7 @@ pub fn Model.history(self, field: Str) -> Text {
   var printed = ""
   for index, writes in @commits {
     for write in writes {
-      if write.field == field { printed += "{field} at {index + 1} = {write.cell.text}\n" }
+      if write.field == field { printed += "{field} at {index + 1} = {write.cell.text()}\n" }
     }
   }
 
@@ -209,11 +283,12 @@ pub fn Model.history(self, field: Str) -> Text {
 pub fn Model.origins(self, field: Str, at: Int?) -> Text {
   snapshot = @snapshot(at)
   cell = snapshot.get(field) else return "{field} = [unset]\n"
-  stops = cell.route.reversed().map(stop => {
-    "{stop.field} at {stop.moment else panic("a snapshot has only what's committed")}"
+  lines = cell.route.map(origin => {
+    moment = origin.stop.moment else panic("a snapshot has only what's committed")
+    "{origin.label}{origin.stop.field} at {moment}"
   })
 
-  "{stops[0]} = {cell.text}\n" + stops[1..].map(stop => "  copied from {stop}\n").join("")
+  "{lines[0]} = {cell.text()}\n" + lines[1..].map(line => "{line}\n").join("")
 }
 
 pub fn Model.list_receipts(self) -> Text { @receipts.map(((_, receipt)) => receipt).join("") }

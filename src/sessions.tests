@@ -3,7 +3,7 @@ import random
 import server/scenarios { HostProcess, becomes_true, count_files_containing, start_command }
 import ./disk { Layout }
 import ./main as lethe
-import ./model { Model }
+import ./model { Item, Model }
 
 const session_names: List<Text> = ["ann", "ben", "cat"]
 
@@ -29,7 +29,7 @@ pub fn Author.person(edit self) -> Text { @pick(people) }
 fn Author.field(edit self) -> Text { "{@person()}/{@pick(field_names)}" }
 
 fn Author.new_value(edit self) -> Text {
-  value = "\"value {@values.size}\""
+  value = "value {@values.size}"
   @values.push(value)
   value
 }
@@ -54,10 +54,10 @@ fn Author.add_step(edit self, session: Str) {
     @model.begin(session)
   }
 
-  match @rng.below(16) {
+  match @rng.below(21) {
     0..=3 => {
       value = @new_value()
-      @script += "{session}: set {field} {value}\n"
+      @script += "{session}: set {field} \"{value}\"\n"
       @model.set(session, field, value)
     }
     4..=8 => {
@@ -70,17 +70,46 @@ fn Author.add_step(edit self, session: Str) {
     }
     10 => {
       @script += "{session}: delete {field}\n"
-      @model.set(session, field, "[deleted]")
+      @model.delete(session, field)
     }
     11 => {
       @script += "{session}: abort\n"
       @model.abort(session)
     }
+    12..=15 => @add_composition(session, field)
     else => {
       @script += "{session}: commit\n"
       @expected += @model.commit(session)
     }
   }
+}
+
+// It tries a few times for one that can be copied, or most templates would be refused.
+fn Author.reference(edit self, session: Str) -> (Text, Int?) {
+  for _ in 0..5 {
+    (field, at) = (@field(), @moment())
+    if @model.can_copy(session, field, at) { return (field, at) }
+  }
+
+  (@field(), @moment())
+}
+
+fn Author.add_composition(edit self, session: Str, to: Str) {
+  var items = List<Item>(), template = ""
+  for _ in 0..=@rng.below(4) {
+    if items.last() is not some(:text(_)) and @rng.below(2) == 0 {
+      text = @new_value()
+      template += text
+      items.push(:text(text))
+    } else {
+      (field, at) = @reference(session)
+      template += "\{{field}{at_text(at)}}"
+      items.push(:reference(field, at))
+    }
+  }
+
+  @script += "{session}: compose {to} \"{template}\"\n"
+  @model.compose(session, to, items)
 }
 
 fn Author.add_view(edit self) {
@@ -135,14 +164,18 @@ pub fn Author.survey(edit self) -> (Text, Text) {
   (replace(edit @script, ""), @expected)
 }
 
-// Commits a value of the person's and a copy of it, which is sure to succeed.
+// Commits a value of the person's, a copy of it and a letter with that in it, which is sure to
+// succeed.
 fn Author.add_application(edit self, person: Str) {
   (field, other, value) = ("{person}/{@pick(field_names)}", @field(), @new_value())
-  @script += "dee: begin\ndee: set {field} {value}\ndee: copy {field} to {other}\ndee: commit\n"
+  (letter, greeting) = (@field(), @new_value())
+  @script += "dee: begin\ndee: set {field} \"{value}\"\ndee: copy {field} to {other}\n"
+  @script += "dee: compose {letter} \"{greeting}\{{other}}\"\ndee: commit\n"
   {
     @model.begin("dee")
     @model.set("dee", field, value)
     @model.copy_value("dee", field, none, other)
+    @model.compose("dee", letter, [:text(greeting), :reference(other, none)])
     @expected += @model.commit("dee")
   } catch _ {
     panic("nothing came between those steps")
@@ -158,18 +191,18 @@ fn Author.send(edit self, program: HostProcess) {
 
 pub fn Author.agrees_with_log(self) -> Bool {
   log = disk.log_texts().join("")
-  @values.all(value => log.count(value) == @model.versions_holding(value))
+  @values.all(value => log.count("\"{value}\"") == @model.parts_holding(value))
 }
 
 // It counts each value, since a copy may have to go while its original stays.
 pub fn Author.check_files(self) {
   log = disk.log_texts().join("")
   for value in @values {
-    held = @model.versions_holding(value)
-    expect log.count(value) == held
+    (quoted, held) = ("\"{value}\"", @model.parts_holding(value))
+    expect log.count(quoted) == held
 
     // This also looks in files outside the log, and in what a power cut would bring back.
-    expect (count_files_containing(value) > 0) == (held > 0)
+    expect (count_files_containing(quoted) > 0) == (held > 0)
   }
 }
 
