@@ -70,6 +70,23 @@ test "a file with someone else's markers in place of Ada's is refused" with scen
   })
 }
 
+test "a list that's put back with one part more, or one less, is refused" with scenarios {
+  with_empty_store(:one_entry_each, () => {
+    play(
+      Person.all.map(person => Step.commit(person)) + [:add_name(:ada, :cy), :add_name(:bob, :cy)]
+    )
+    (settings, whole) = (disk.settings_text(), read_files(9))
+    other_pasts = play_with_backups([:erase(:bob), :erase(:ada)])
+
+    write_file(disk.settings_path, settings)
+    write_files(whole)
+    play([:erase(each(Person.ada, Person.cy))])
+    var files = read_files(7)
+    files[4] = each(whole[4], some(other_pasts[0][4]), some(other_pasts[1][4]))
+    _ = refusal_of(files)
+  })
+}
+
 test "a commit from before a receipt can't be lost, though no commit follows it" with scenarios {
   with_empty_store(:one_entry_each, () => {
     play([:commit(:ada), :commit(:bob), :erase(:ada)])
@@ -120,13 +137,23 @@ test "whatever fails as a store gets its first checkpoint, it opens and is prote
 }
 
 type Person = ada | bob | cy
-type Step = commit(Person) | copy_name(from: Person, to: Person) | erase(Person)
+
+type Step =
+  | commit(Person)
+  | copy_name(from: Person, to: Person)
+  | add_name(from: Person, to: Person)
+  | erase(Person)
+
 type Steps = List<Step> where it.size <= 8
 
 fn Step.script(self) -> Text {
   match self {
     :commit(person) => commit_of(person.name)
     :copy_name(from, to) => "s: begin\ns: copy {from.name}/name to {to.name}/name\ns: commit\n"
+    :add_name(from, to) => {
+      template = "\{{to.name}/name} and \{{from.name}/name}"
+      "s: begin\ns: compose {to.name}/name \"{template}\"\ns: commit\n"
+    }
     :erase(person) => "erase {person.name}\n"
   }
 }
