@@ -11,7 +11,18 @@ pub fn Part.byte_count(self) -> Size {
 // `value` and `erased` are rows of one part, as `set` writes. A deletion has no parts.
 pub type Content = value(Text) | deleted | erased | parts(List<Part>)
 
+pub spec fn Content.row(self) -> [Part] {
+  match self {
+    :value(text) => [:kept(text)]
+    :deleted => []
+    :erased => [:erased]
+    :parts(parts) => parts
+  }
+}
+
 pub fn Content.part_count(self) -> Size {
+  claim result == @row().size
+
   match self {
     :value(_) | :erased => 1
     :deleted => 0
@@ -21,6 +32,8 @@ pub fn Content.part_count(self) -> Size {
 
 // Returns a part's text, or none if it's blank or there's no such part.
 pub fn Content.text_of(self, part: Int) -> Str? {
+  claim if @row().get(part) is some(:kept(text)) { result == text } else { result is none }
+
   match self {
     :value(text) if part == 0 => text
     :parts(parts) if parts.get(part) is some(:kept(text)) => text

@@ -1,7 +1,7 @@
 // The history and the sessions that work on it, with snapshot isolation. This is all in memory.
 import ./content { Content }
 import ./field { Field, Name }
-import ./history { History, Version, VersionId, comes_from, must_erase }
+import ./history { History, Version, VersionId, comes_from, must_blank, must_erase }
 import ./template { Piece }
 import ./transaction { Place, Refusal, Transaction, Write }
 
@@ -30,6 +30,12 @@ pub type Engine { pub readonly history: History, sessions: Map<Name, Session> = 
           id < @history.versions.size and @history.versions[id].content == write.content
         }
       }
+    }
+  }
+  // So do the parts that it has filled in.
+  claim every _, session in @sessions {
+    if session is :open(transaction) {
+      every write in transaction.writes { write.matches_links(@history) }
     }
   }
   // No step of any session changes a transaction's snapshot, or a write that it has made.
@@ -185,6 +191,34 @@ pub fn Engine.copy_value(edit self, session: Name, from: Field, at: Size?, take 
 pub fn Engine.compose(edit self, session: Name, take field: Field, template: [Piece]) {
   claim @keeps_others(old self, session)
 
+  // An open transaction is refused only for a bad reference or the size, and is then unchanged.
+  claim if (old self).transaction(session) is some(was) {
+    if was.template_refusal(@history, template) is some(refusal) {
+      fails Refusal(given) and given == refusal and identical(@transaction(session), some(was))
+    } else {
+      succeeds
+    }
+  }
+
+  // It adds one write, with the template's parts in order, each linked to the one that it came
+  // from.
+  claim if succeeds {
+    (old self).transaction(session) is some(was)
+      and @added_write(old self, session) is some(write)
+      and write.field == old field
+      and write.is_made_of(was.fillings(@history, template))
+  }
+
+  // It reads the versions that the template refers to, and no others.
+  claim every id: VersionId {
+    if succeeds
+        and (old self).transaction(session) is some(was)
+        and @transaction(session) is some(now) {
+      now.values_read.has(id)
+        == (was.values_read.has(id) or was.refers_to(@history, template, :committed(id)))
+    }
+  }
+
   edit transaction = open_transaction(edit @sessions, session)
   transaction.compose(@history, field, template)
 }
@@ -198,7 +232,7 @@ pub spec fn id_of(place: Place, first_id: Size) -> Int {
   }
 }
 
-// Whether the versions from `first_id` on are these writes, each linked to the same source.
+// Whether the versions from `first_id` on are these writes, each linked to the same sources.
 pub spec fn records(versions: [Version], first_id: Size, writes: [Write]) -> Bool {
   versions.size == first_id + writes.size and every position, write in writes {
     version = versions[first_id + position]
@@ -208,6 +242,16 @@ pub spec fn records(versions: [Version], first_id: Size, writes: [Write]) -> Boo
         version.source is some(id) and id == id_of(place, first_id)
       } else {
         version.source is none
+      }
+      and version.links.size == write.links.size
+      and every part, written in write.links {
+        if written is some(from) {
+          version.links[part] is some(link)
+            and link.version == id_of(from.place, first_id)
+            and link.part == from.part
+        } else {
+          version.links[part] is none
+        }
       }
   }
 }
@@ -232,13 +276,19 @@ pub fn Engine.commit(edit self, session: Name) -> Size? {
 
   claim @history.extends(was)
 
-  // An erasure that reaches a version will reach what this transaction copied from it.
+  // An erasure that reaches a part will reach what this transaction copied or filled in from it.
   claim if succeeds and (old self).transaction(session) is some(committed) {
     every position, write in committed.writes {
-      every person: Text {
-        if write.source is some(place)
-            and comes_from(@history.versions, id_of(place, was.versions.size), 0, person) {
-          must_erase(@history.versions, was.versions.size + position, person)
+      every part: Size, person: Text {
+        if write.link_of(part) is some(from)
+            and write.content.is_kept(part)
+            and comes_from(
+              @history.versions,
+              id_of(from.place, was.versions.size),
+              from.part,
+              person,
+            ) {
+          must_blank(@history.versions, was.versions.size + position, part, person)
         }
       }
     }

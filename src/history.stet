@@ -293,25 +293,145 @@ pub fn History.erase(edit self, person: Name) -> List<VersionId> {
 
   var blanked = List<VersionId>()
   for id in 0..@versions.size {
+    invariant @versions.size == was.size
+    invariant every done in 0..id { is_blanked_version(@versions[done], was, done, person) }
+    invariant every later in id..was.size { @versions[later] == was[later] }
+    invariant every each: VersionId {
+      blanked.has(each) == (each < id and must_erase(was, each, person))
+    }
+
+    invariant blanked.size == range_list(0, id).count(done => must_erase(was, done, person))
+
+    proof due_parts_are_theirs(@versions[..id], was, person)
     if erase_parts(edit @versions[id], @versions[..id], person) { blanked.push(id) }
+  }
+
+  prove every id in 0..was.size { follows_sources(@versions, id) } by {
+    still_follows_sources(@versions, was, id, person)
   }
 
   blanked
 }
 
-// Returns whether it blanked anything. The person has been erased from the earlier versions, so a
-// part that came through their fields has just lost its original.
+// Returns whether it blanked anything.
 fn erase_parts(edit version: Version, earlier: [Version], person: Str) -> Bool {
+  spec was = old version
+  claim result == any part in 0..was.content.part_count() { is_due(was, part, earlier, person) }
+  claim version == Version { ..was, content: version.content } and (result or version == was)
+  claim version.content.part_count() == was.content.part_count()
+  claim every part in 0..was.content.part_count() {
+    version.content.text_of(part)
+      == if is_due(was, part, earlier, person) { none } else { was.content.text_of(part) }
+  }
+
   var is_changed = false
   for part in 0..version.content.part_count() {
-    if not version.content.is_kept(part) { continue }
-    has_lost_original =
-      version.link_of(part) is some(link) and not earlier[link.version].content.is_kept(link.part)
-    if has_lost_original or version.field.owner == person {
+    invariant version.content.part_count() == was.content.part_count()
+    invariant is_changed or version == was
+    invariant is_changed == any done in 0..part { is_due(was, done, earlier, person) }
+    invariant every each in 0..was.content.part_count() {
+      version.content.text_of(each)
+        == if each < part and is_due(was, each, earlier, person) {
+          none
+        } else {
+          was.content.text_of(each)
+        }
+    }
+
+    if is_due(version, part, earlier, person) {
       version.content.blank(part)
       is_changed = true
     }
   }
 
   is_changed
+}
+
+// The person has been erased from the earlier versions, so a part that came through their fields
+// has just lost its original.
+fn is_due(version: Version, part: Size, earlier: [Version], person: Str) -> Bool {
+  has_lost_original = version.link_of(part) is some(link)
+    and earlier.get(link.version) is some(original)
+    and not original.content.is_kept(link.part)
+  version.content.is_kept(part) and (has_lost_original or version.field.owner == person)
+}
+
+proof fn due_parts_are_theirs(earlier: [Version], was: [Version], person: Str) {
+  require follows_sources(was, earlier.size)
+  require every id, version in earlier { is_blanked_version(version, was, id, person) }
+
+  claim every part: Size {
+    is_due(was[earlier.size], part, earlier, person) == must_blank(was, earlier.size, part, person)
+  }
+}
+
+proof fn still_follows_sources(now: [Version], was: [Version], id: Int, person: Str) {
+  require now.size == was.size and follows_sources(was, id)
+  require every each, version in now { is_blanked_version(version, was, each, person) }
+
+  claim follows_sources(now, id)
+}
+
+// A part that came through the person's fields is still in one of them.
+pub proof fn original_is_kept(versions: [Version], id: Int, part: Size, person: Str) {
+  require every each in 0..versions.size { follows_sources(versions, each) }
+  decreases id
+
+  claim if must_blank(versions, id, part, person) {
+    any original in 0..=id {
+      versions[original].field.owner == person and versions[original].content.has_value()
+    }
+  }
+
+  if 0 <= id < versions.size and versions[id].link_of(part) is some(link) and link.version < id {
+    original_is_kept(versions, link.version, link.part, person)
+  }
+}
+
+// Erasing two people leaves every part the same in either order.
+pub proof fn erasures_commute(
+  was: History,
+  a: Name,
+  b: Name,
+  after_a: History,
+  after_a_b: History,
+  after_b: History,
+  after_b_a: History,
+) {
+  require after_a.is_erasure_of(was, a) and after_a_b.is_erasure_of(after_a, b)
+  require after_b.is_erasure_of(was, b) and after_b_a.is_erasure_of(after_b, a)
+
+  claim after_a_b.commit_ends == after_b_a.commit_ends
+  claim every id, one in after_a_b.versions {
+    after_b_a.versions.get(id) is some(other)
+      and one.field == other.field
+      and one.content.part_count() == other.content.part_count()
+      and every part in 0..one.content.part_count() {
+        one.content.text_of(part) == other.content.text_of(part)
+      }
+  }
+
+  prove every id: Int, part: Size {
+    comes_from(after_a.versions, id, part, b) == comes_from(was.versions, id, part, b)
+      and comes_from(after_b.versions, id, part, a) == comes_from(was.versions, id, part, a)
+  } by {
+    routes_stay(after_a.versions, was.versions, id, part, b)
+    routes_stay(after_b.versions, was.versions, id, part, a)
+  }
+}
+
+// Where a part came from doesn't depend on what has been blanked.
+proof fn routes_stay(now: [Version], was: [Version], id: Int, part: Size, person: Str) {
+  require now.size == was.size
+  require every each, version in now {
+    version == Version { ..was[each], content: version.content }
+  }
+
+  decreases id
+
+  claim comes_from(now, id, part, person) == comes_from(was, id, part, person)
+
+  if 0 <= id < was.size and was[id].link_of(part) is some(link) and link.version < id {
+    routes_stay(now, was, link.version, link.part, person)
+  }
 }

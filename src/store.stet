@@ -6,7 +6,7 @@
 import ./engine { Engine }
 import ./entry { Commit, Entry }
 import ./field { Name }
-import ./history { History, VersionId, is_blanked, must_erase }
+import ./history { History, VersionId, is_blanked, must_blank, must_erase, original_is_kept }
 import ./log_files { Checkpoint, FoundLog, LogFiles, OutOfPlace, Problem }
 import ./markers { PastErasure }
 import ./receipt { Receipt }
@@ -175,6 +175,14 @@ fn Replay.has_erased_value(self) -> Bool {
         and id < @history.size_at(moment) {
       return true
     }
+  }
+
+  prove every person, moment in @erased_at {
+    every id in 0..@history.size_at(moment) {
+      every part: Size { not must_blank(@history.versions, id, part, person) }
+    }
+  } by {
+    original_is_kept(@history.versions, id, part, person)
   }
 
   false

@@ -36,6 +36,10 @@ pub data Write {
   links: List<PartPlace?> = [],
 }
 
+pub spec fn Write.link_of(self, part: Size) -> PartPlace? {
+  if @source is some(place) { PartPlace { place, part } } else { try @links.get(part) }
+}
+
 // A part of a value that's being composed, and where it was taken from.
 pub data Filling { part: Part, link: PartPlace? = none }
 
@@ -84,6 +88,16 @@ spec fn has_known_links(write: Write, earlier: [Write], values_read: Set<Version
   }
 }
 
+// Whether each part that was filled in from a committed version is as that version has it.
+pub spec fn Write.matches_links(self, history: History) -> Bool {
+  every part, link in @links {
+    if link is some(from) and from.place is :committed(id) {
+      id < history.versions.size
+        and history.versions[id].content.text_of(from.part) == @content.text_of(part)
+    }
+  }
+}
+
 pub fn Transaction.new(snapshot: Size) -> Transaction { Transaction { snapshot } }
 
 // Whether this is where a transaction should find a field: at its own last write, or else at the
@@ -127,6 +141,72 @@ pub spec fn Transaction.is_copy(
     and write.content == @content_at(history, write.source)
 }
 
+// The place that the transaction sees, or none if there's none to see.
+pub spec fn Transaction.place_of(self, history: History, from: Lookup) -> Place? {
+  claim every place: Place {
+    (result == place) == @sees(history, from.field, from.at, place)
+  }
+
+  own = @writes.find_last_where(write => write.field == from.field)
+  if from.at is none and own is some(position) { return :pending(position) }
+  moment = from.at else @snapshot
+  if moment > @snapshot or moment > history.now() { return none }
+  :committed(try history.latest(from.field, moment))
+}
+
+// Why a piece of a template can't be filled in, if it can't.
+pub spec fn Transaction.piece_refusal(self, history: History, piece: Piece) -> Refusal? {
+  :reference(from) = piece else return none
+  if from.at is some(moment) and moment > @snapshot { return :future }
+  content = @content_at(history, @place_of(history, from)) else return :no_value
+  if content.has_value() { none } else { :no_value }
+}
+
+// A text is one part. A reference brings all the parts of its value, each linked to its original.
+pub spec fn Transaction.piece_fillings(self, history: History, piece: Piece) -> [Filling] {
+  match piece {
+    :text(text) => [Filling { part: :kept(text) }]
+    :reference(from) => {
+      place = @place_of(history, from) else return []
+      content = @content_at(history, place) else return []
+      row = content.row()
+      range_list(0, row.size)
+        .map(part => Filling { part: row[part], link: PartPlace { place, part } })
+    }
+  }
+}
+
+pub spec fn Transaction.fillings(self, history: History, template: [Piece]) -> [Filling] {
+  template.flat_map(piece => @piece_fillings(history, piece))
+}
+
+pub spec fn is_too_large(fillings: [Filling]) -> Bool {
+  fillings.size > 1000 or fillings.sum(filling => filling.part.byte_count()) > 1_000_000
+}
+
+// The leftmost reference that can't be copied comes first, and then the size.
+pub spec fn Transaction.template_refusal(self, history: History, template: [Piece]) -> Refusal? {
+  if template.find_where(piece => @piece_refusal(history, piece) is not none) is some(leftmost) {
+    return @piece_refusal(history, template[leftmost])
+  }
+
+  if is_too_large(@fillings(history, template)) { :too_large } else { none }
+}
+
+// Whether a write has just these parts, with these links.
+pub spec fn Write.is_made_of(self, fillings: [Filling]) -> Bool {
+  @source is none
+    and @content.row() == fillings.map(filling => filling.part)
+    and every part, filling in fillings { @link_of(part) == filling.link }
+}
+
+// Whether one of a template's references is to this place.
+pub spec fn Transaction.refers_to(self, history: History, template: [Piece], place: Place) -> Bool {
+  any piece in template {
+    piece is :reference(from) and @place_of(history, from) == place
+  }
+}
+
 // Reads a field as the transaction sees it, or as it was at an earlier moment.
 pub fn Transaction.get(edit self, history: History, field: Field, at: Size? = none) -> Content? {
   claim if succeeds { @has_noted(history, (old self).locate(history, field, at)) }
@@ -168,17 +248,50 @@ pub fn Transaction.copy_value(edit self, history: History, from: Field, at: Size
 }
 
 pub fn Transaction.compose(edit self, history: History, take field: Field, template: [Piece]) {
+  spec was = old self
+  claim if was.template_refusal(history, template) is some(refusal) {
+    fails Refusal(given) and given == refusal and identical(self, was)
+  } else {
+    succeeds
+  }
+
+  claim if succeeds {
+    @writes.last() is some(write)
+      and @writes == was.writes + [write]
+      and write.field == old field
+      and write.is_made_of(was.fillings(history, template))
+      and write.matches_links(history)
+  }
+
+  claim every id: VersionId {
+    if succeeds {
+      @values_read.has(id)
+        == (was.values_read.has(id) or was.refers_to(history, template, :committed(id)))
+    }
+  }
+
   sources = @locate_references(history, template)
   fillings = @fill(history, template)
   if template is [:text(text)] { return @set(field, text) }
 
   // Nothing counts as a read until the line can't be refused.
-  for source in sources { @note_read(history, source) }
+  @note_reads(history, sources)
   content = Content.parts(fillings.map(filling => filling.part))
   @write(Write { field, content, links: fillings.map(filling => filling.link) })
 }
 
 fn Transaction.locate_references(self, history: History, template: [Piece]) -> List<Place> {
+  claim if template.find_where(piece => @piece_refusal(history, piece) is not none)
+      is some(leftmost) {
+    fails Refusal(given) and given == @piece_refusal(history, template[leftmost])
+  } else {
+    succeeds
+  }
+
+  claim every place: Place {
+    if succeeds { result.has(place) == @refers_to(history, template, place) }
+  }
+
   var places = List<Place>()
   for piece in template {
     if piece is :reference(from) { places.push(@locate_value(history, from.field, from.at)) }
@@ -189,11 +302,31 @@ fn Transaction.locate_references(self, history: History, template: [Piece]) -> L
 
 // It gives up as soon as it's over a limit, since a short template can name a great deal of text.
 fn Transaction.fill(self, history: History, template: [Piece]) -> List<Filling> {
+  proved require every piece in template { @piece_refusal(history, piece) is none }
+
+  claim if is_too_large(@fillings(history, template)) {
+    fails Refusal.too_large
+  } else {
+    succeeds and result == @fillings(history, template)
+  }
+
+  claim if succeeds {
+    every filling in result {
+      @is_true_to_source(history, filling)
+        and if filling.link is some(from) { @refers_to(history, template, from.place) }
+    }
+  }
+
   var fillings = List<Filling>(), bytes = 0
-  for piece in template {
+  for done, piece in template {
+    invariant fillings == @fillings(history, template[..done]) and not is_too_large(fillings)
+    invariant bytes == fillings.sum(filling => filling.part.byte_count())
+
     added = @fill_piece(history, piece)
     bytes += added.sum(filling => filling.part.byte_count())
     fillings.append(added)
+    prove fillings == @fillings(history, template[..done + 1])
+    prove @fillings(history, template) == fillings + @fillings(history, template[done + 1..])
     if bytes > max_bytes or fillings.size > max_parts { fail Refusal.too_large }
   }
 
@@ -201,6 +334,18 @@ fn Transaction.fill(self, history: History, template: [Piece]) -> List<Filling> 
 }
 
 fn Transaction.fill_piece(self, history: History, piece: Piece) -> List<Filling> {
+  proved require @piece_refusal(history, piece) is none
+
+  claim succeeds and result == @piece_fillings(history, piece)
+  claim if succeeds {
+    every filling in result {
+      @is_true_to_source(history, filling)
+        and if filling.link is some(link) {
+          piece is :reference(from) and @place_of(history, from) == link.place
+        }
+    }
+  }
+
   match piece {
     :text(text) => [Filling { part: :kept(text) }]
     :reference(from) => {
@@ -255,8 +400,22 @@ fn Transaction.locate(self, history: History, field: Field, at: Size?) -> Place?
   :committed(try history.find(field, moment))
 }
 
+spec fn Transaction.is_true_to_source(self, history: History, filling: Filling) -> Bool {
+  from = filling.link else return true
+  @content_at(history, from.place) is some(content)
+    and content.has_value()
+    and content.row().get(from.part) == filling.part
+}
+
 // Finds something to copy or to fill in.
 fn Transaction.locate_value(self, history: History, field: Field, at: Size?) -> Place {
+  spec from = Lookup { field, at }
+  claim if @piece_refusal(history, :reference(from)) is some(refusal) {
+    fails Refusal(given) and given == refusal
+  } else {
+    succeeds and result == @place_of(history, from)
+  }
+
   place = @locate(history, field, at) else fail Refusal.no_value
   if not @peek(history, place).has_value() { fail Refusal.no_value }
   place
@@ -278,6 +437,17 @@ fn Transaction.read(edit self, history: History, place: Place) -> Content {
 // it.
 fn Transaction.note_read(edit self, history: History, place: Place) {
   if place is :committed(id) and history.versions[id].content.has_value() { @values_read.add(id) }
+}
+
+fn Transaction.note_reads(edit self, history: History, places: [Place]) {
+  claim @writes == old @writes
+  claim every id: VersionId {
+    @values_read.has(id)
+      == ((old @values_read).has(id)
+        or (places.has(:committed(id)) and history.versions.get(id)?.content.has_value() == true))
+  }
+
+  for place in places { @note_read(history, place) }
 }
 
 // If a committed value is at this place, it's among those that the transaction has read.
