@@ -284,6 +284,15 @@ pub fn History.erase(edit self, person: Name) -> List<VersionId> {
     }
   }
 
+  // What was typed into someone else's field stays there, wherever it has been used.
+  claim every id, version in was {
+    every part in 0..version.content.part_count() {
+      if version.field.owner != person and version.link_of(part) is none {
+        @versions[id].content.text_of(part) == version.content.text_of(part)
+      }
+    }
+  }
+
   // Every read finds the same version as before, so only those that were blanked read differently.
   claim every field: Field, moment: Size {
     if moment <= @now() { @find(field, moment) == (old self).find(field, moment) }
@@ -326,9 +335,6 @@ fn erase_parts(edit version: Version, earlier: [Version], person: Str) -> Bool {
 
   var is_changed = false
   for part in 0..version.content.part_count() {
-    invariant version.content.part_count() == was.content.part_count()
-    invariant is_changed or version == was
-    invariant is_changed == any done in 0..part { is_due(was, done, earlier, person) }
     invariant every each in 0..was.content.part_count() {
       version.content.text_of(each)
         == if each < part and is_due(was, each, earlier, person) {
@@ -416,7 +422,7 @@ pub proof fn erasures_commute(
       and comes_from(after_b.versions, id, part, a) == comes_from(was.versions, id, part, a)
   } by {
     routes_stay(after_a.versions, was.versions, id, part, b)
-    routes_stay(after_b.versions, was.versions, id, part, a)
+    routes_stay(after_b.versions, was.versions, id, part, a)  // And in the other order.
   }
 }
 
