@@ -27,3 +27,15 @@ END
 if grep -r 'Ada Quill' db; then exit 1; fi
 grep -qr 'Bob Marsh' db
 test "$(echo 'get bob/application.name' | "$PROGRAM" run db)" = 'bob/application.name = "Bob Marsh"'
+
+"$PROGRAM" init rota
+"$PROGRAM" run rota "$(dirname "$0")/../demo/rota.txt" > out
+diff - out <<'END'
+ann: committed moment 1
+receipt 1: erased ada: 2 versions (1 copy), 1 log entry, 1 file, 0 transactions stopped
+desk/rota at 1 = "Mon: " [erased] ", Tue: Bob Marsh"
+  built from ada/name at 1
+  built from bob/name at 1
+END
+
+if grep -r 'Ada Quill' rota; then exit 1; fi
