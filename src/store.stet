@@ -298,6 +298,7 @@ fn Store.finish_erasure(edit self, take receipt: Receipt, files: [Int]) {
   }
 
   claim if succeeds { @receipts == old @receipts + [old receipt] }
+  claim if succeeds { @log.checkpoint().receipts == @receipts }
   claim identical(@engine, old @engine)
 
   // The checkpoint never gets ahead of the log.
