@@ -21,12 +21,16 @@ SPEC.md is a short brief, so these were decided here.
 - **May the places where the log was cut hint at a length?** They do. No entry tells how long a blanked
   part was, but a file that was once full, and is now short, shows that it lost at least the difference.
   Hiding that would take cutting the whole log anew at each erasure.
+- **Does a rollback take back a read?** No. The session has seen the value, so rule 2 still holds, even
+  for a `copy` or a `compose` that was taken back.
+- **Does an erasure stop a transaction whose only write to that person was taken back?** Yes. The
+  savepoint ticket doesn't lift rule 2, and a clerk who takes back a slip is likely to type it again.
 
 ## Rules that must always hold
 1. Once an erasure is confirmed, no file of the store and no past moment holds a part that was in the
    person's fields or came through them. Its original in someone else's field stays.
 2. A transaction can't commit if an erasure has blanked a part of a value since it read that value, or
-   if it wrote to the person's fields.
+   if it wrote to the person's fields. No rollback changes that, before the erasure or after it.
 3. Every other part reads exactly as before, in its place, at every past moment.
 4. An erasure that was cut short is finished before anyone reads the store again.
 5. The receipt counts exactly what was removed, however often the erasure was cut short.
@@ -38,6 +42,10 @@ SPEC.md is a short brief, so these were decided here.
 10. Erasing two people, one straight after the other, leaves every field reading the same in either
     order.
 11. Nothing that's written in the files tells how long a blanked part was.
+12. After a rollback, the transaction's writes are exactly those that it had at the savepoint, each still
+    tracked to its sources.
+13. A write that's taken back never reaches a file or a moment, and causes no conflict.
+14. A rollback changes no other session's transaction, and nothing that's committed.
 
 ## Other rules
 - A refused line is reported, and the script goes on. A mistake in a line ends the script, and drops its
@@ -48,8 +56,9 @@ SPEC.md is a short brief, so these were decided here.
 - A field that's written twice in one transaction keeps both versions, and reads find the second.
 - A snapshot is listed in order of owner and then name, without its deleted fields.
 - An erasure, and a commit that wrote nothing, make no new moment.
-- A stopped session is refused until it commits or aborts. Reading a marker doesn't get it stopped, and
-  deleting one of the person's fields does.
+- A stopped session is refused until it commits or aborts, even for `savepoint` and `rollback to`.
+  Reading a marker doesn't get it stopped, and deleting one of the person's fields does.
+- A savepoint's name that's missing, quoted or of several words gets the message for a bad name.
 - Erasing someone of whom nothing is held is refused, since the name may be mistyped. If they were
   erased before, their latest receipt is printed again.
 - A receipt's versions include its copies, which are those in other owners' fields. Its log entries are
