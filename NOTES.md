@@ -15,12 +15,6 @@ SPEC.md is a short brief, so these were decided here.
   erasure.
 - **Can a transaction outlive its run?** No. One run has the store at a time, and its script
   interleaves any number of sessions. So an erasure knows of every open transaction.
-- **Does the size limit hold for a template with no reference?** Yes, it holds for every `compose`.
-  `set` and `copy` have none.
-- **Is an empty part printed beside a blank one?** Yes, since it's kept: `[erased] "" [erased]`.
-- **May the places where the log was cut hint at a length?** They do. No entry tells how long a blanked
-  part was, but a file that was once full, and is now short, shows that it lost at least the difference.
-  Hiding that would take cutting the whole log anew at each erasure.
 - **Does a rollback take back a read?** No. The session has seen the value, so rule 2 still holds, even
   for a `copy` or a `compose` that was taken back.
 - **Does an erasure stop a transaction whose only write to that person was taken back?** Yes. The
@@ -53,6 +47,8 @@ SPEC.md is a short brief, so these were decided here.
 - A transaction can read earlier moments, but none after the one at which it began. A value can be
   copied or filled in only if it has a part that isn't blank, even an empty one.
 - A bad field or moment between a template's braces is a mistake in the template.
+- The size limit holds for every `compose`, even one with no reference. `set` and `copy` have none.
+- An empty part that's kept is printed, even beside a blank one: `[erased] "" [erased]`.
 - A field that's written twice in one transaction keeps both versions, and reads find the second.
 - A snapshot is listed in order of owner and then name, without its deleted fields.
 - An erasure, and a commit that wrote nothing, make no new moment.

@@ -84,6 +84,9 @@ An erasure doesn't reach backups, hard links to log files, scripts, printed outp
 someone typed again by hand, or disk blocks that the file system has freed. Names of owners and fields
 stay, as does the number of a value's parts. NOTES.md has the finer rules.
 
+A shortened log file hints at how much was erased. No entry tells how long a blanked part was, but the
+log isn't cut anew, so a file that was once full, and is now short, has lost at least the difference.
+
 ## If the log goes back in time
 The folder's settings.json has a *checkpoint* of how far the log has gone. It holds counts and
 receipts, and no values. `run` and `erase` refuse a store, before they answer anything, if:
