@@ -223,6 +223,16 @@ pub fn Engine.compose(edit self, session: Name, take field: Field, template: [Pi
   transaction.compose(@history, field, template)
 }
 
+pub fn Engine.mark_savepoint(edit self, session: Name, name: Name) {
+  edit transaction = open_transaction(edit @sessions, session)
+  transaction.mark_savepoint(name)
+}
+
+pub fn Engine.roll_back_to(edit self, session: Name, name: Name) {
+  edit transaction = open_transaction(edit @sessions, session)
+  transaction.roll_back_to(name)
+}
+
 // The id of what's at a place, once a transaction's writes have become the versions from `first_id`
 // on.
 pub spec fn id_of(place: Place, first_id: Size) -> Int {

@@ -65,7 +65,15 @@ test "a session has one transaction at a time, and an abort drops it" {
   expect engine.history.now() == 2
 }
 
-type Contact = reads | reads_the_past | reads_a_copy | copies | writes | copies_in
+type Contact =
+  | reads
+  | reads_the_past
+  | reads_a_copy
+  | copies
+  | composes
+  | writes
+  | deletes
+  | copies_in
 
 test "an erasure stops a transaction that has touched the person, and no other" {
   var engine = desk()
@@ -73,19 +81,27 @@ test "an erasure stops a transaction that has touched the person, and no other" 
   expect engine.commit("ann") == 3
 
   engine.begin("ann")
+  engine.mark_savepoint("ann", "start")
   match each(Contact.all) {
     :reads => _ = engine.get("ann", named("ada/email"))
     :reads_the_past => _ = engine.get("ann", named("ada/email"), at: 1)
     :reads_a_copy => _ = engine.get("ann", named("desk/mail"))
     :copies => engine.copy_value("ann", named("desk/mail"), none, named("desk/spare"))
+    :composes => engine.write_up("desk/spare", `To {desk/mail}`)
     :writes => engine.set("ann", named("ada/phone"), "555")
+    :deletes => engine.delete("ann", named("ada/email"))
     :copies_in => engine.copy_value("ann", named("bob/email"), none, named("ada/referee"))
   }
+
+  // Taking the step back makes no difference.
+  if each(false, true) { engine.roll_back_to("ann", "start") }
 
   engine.copy_value("ben", named("bob/email"), none, named("desk/spare"))
   expect engine.erase("ada") == Erasure { blanked: [0, 2, 3], stopped: ["ann"] }
 
   expect engine.get("ann", named("bob/email")) fails Refusal.stopped
+  expect engine.mark_savepoint("ann", "late") fails Refusal.stopped
+  expect engine.roll_back_to("ann", "start") fails Refusal.stopped
   expect engine.begin("ann") fails Refusal.already_open
   expect engine.commit("ann") fails Refusal.stopped
   expect engine.commit("ben") == 4
@@ -154,4 +170,53 @@ test "a partly blank value stops its reader only if it loses another part" {
   expect engine.erase("ada").stopped == []
   expect engine.get("ann", named("hall/note")) == row([none, "bob's", "."])
   expect engine.erase("bob").stopped == ["ann"]
+}
+
+test "a rollback brings back the writes that were overwritten, with their sources" {
+  var engine = desk()
+  engine.copy_value("ann", named("ada/email"), 1, named("desk/mail"))
+  engine.write_up("desk/to", `To {desk/mail}`)
+  engine.mark_savepoint("ann", "draft")
+  engine.set("ann", named("desk/mail"), "slip")
+  engine.delete("ann", named("desk/mail"))
+  engine.write_up("desk/to", `{desk/to}!`)
+  engine.copy_value("ann", named("desk/to"), none, named("bob/email"))
+  engine.roll_back_to("ann", "draft")
+
+  engine.write_up("desk/all", `{desk/mail}{bob/email}`)
+  expect engine.commit("ann") == 3
+  expect engine.history.versions[3..] == [
+    copied("desk/mail", "old", 0),
+    composed("desk/to", ["To ", "old"], [none, link(3)]),
+    composed("desk/all", ["old", "bob's"], [link(3), link(1)]),
+  ]
+}
+
+test "a write that's taken back causes no conflict, and one from before the savepoint does" {
+  var engine = desk()
+  has_earlier_write = each(false, true)
+  if has_earlier_write { engine.set("ann", named("ada/email"), "ann's") }
+  engine.mark_savepoint("ann", "draft")
+  engine.set("ann", named("ada/email"), "slip")
+  engine.set("ben", named("ada/email"), "ben's")
+  engine.roll_back_to("ann", "draft")
+
+  expect engine.commit("ben") == 3
+  if has_earlier_write {
+    expect engine.commit("ann") fails Refusal.conflict
+  } else {
+    expect engine.commit("ann") is none
+  }
+}
+
+test "a savepoint belongs to one transaction, and ends with it" {
+  var engine = desk()
+  engine.mark_savepoint("ann", "draft")
+  expect engine.roll_back_to("ben", "draft") fails Refusal.no_savepoint
+
+  if each(false, true) { engine.abort("ann") } else { _ = engine.commit("ann") }
+  expect engine.mark_savepoint("ann", "draft") fails Refusal.not_open
+  expect engine.roll_back_to("ann", "draft") fails Refusal.not_open
+  engine.begin("ann")
+  expect engine.roll_back_to("ann", "draft") fails Refusal.no_savepoint
 }

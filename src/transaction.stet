@@ -3,6 +3,7 @@
 import ./content { Content, Part }
 import ./field { Field, Lookup, Name }
 import ./history { History, Link, Version, VersionId }
+import ./savepoints { Savepoints }
 import ./template { Piece }
 
 // These limit what `compose` builds.
@@ -17,6 +18,7 @@ pub table Refusal | message: Str {
   future          | "that moment hasn't come yet"
   no_value        | "there's no value to copy"
   too_large       | "the value would be too large"
+  no_savepoint    | "there's no such savepoint"
   conflict        | "another commit changed the same field first"
   stopped         | "an erasure stopped this transaction"
   nothing_held    | "the store holds no value of that person's"
@@ -49,6 +51,10 @@ pub type Transaction {
   // One that's overwritten stays, since a copy may lead through it.
   pub readonly writes: List<Write> = [],
   latest_writes: Map<Field, Size> = Map(),
+  previous_writes: List<Size?> = [],  // For each write, the one before it to the same field.
+  pub readonly savepoints: Savepoints = Savepoints.new(),
+  // The owners of the writes that were taken back, whose erasure still stops the transaction.
+  owners_taken_back: Set<Name> = Set(),
 }
   claim every field: Field {
     @latest_writes.get(field) == @writes.find_last_where(write => write.field == field)
@@ -358,6 +364,24 @@ fn Transaction.fill_piece(self, history: History, piece: Piece) -> List<Filling>
   }
 }
 
+pub fn Transaction.mark_savepoint(edit self, name: Name) { @savepoints.mark(name, @writes.size) }
+
+// Takes back the writes since a savepoint. Reads stay, since the session has seen those values.
+pub fn Transaction.roll_back_to(edit self, name: Name) {
+  write_count = @savepoints.return_to(name) else fail Refusal.no_savepoint
+  for position in reverse write_count..@writes.size {
+    field = @writes[position].field
+    @owners_taken_back.add(field.owner)
+    match @previous_writes[position] {
+      some(previous) => @latest_writes[field] = previous
+      none => @latest_writes.swap_remove(field)
+    }
+  }
+
+  @writes.truncate(write_count)
+  @previous_writes.truncate(write_count)
+}
+
 // The first of two overlapping transactions to commit a field wins.
 pub fn Transaction.has_conflict(self, history: History) -> Bool {
   claim result == any write in @writes { history.is_written_after(write.field, @snapshot) }
@@ -368,7 +392,9 @@ pub fn Transaction.has_conflict(self, history: History) -> Bool {
 // Whether the transaction could write the person's values back, given that they've just been erased
 // from these versions.
 pub fn Transaction.must_stop(self, blanked: Set<VersionId>, person: Name) -> Bool {
-  @values_read.any(id => blanked.has(id)) or @writes.any(write => write.field.owner == person)
+  @values_read.any(id => blanked.has(id))
+    or @writes.any(write => write.field.owner == person)
+    or @owners_taken_back.has(person)
 }
 
 // Returns the writes as versions, the first of which will get this id.
@@ -463,6 +489,6 @@ fn Transaction.write(edit self, take write: Write) {
   proved require has_known_source(write, @writes, @values_read)
   proved require has_known_links(write, @writes, @values_read)
 
-  @latest_writes[write.field] = @writes.size
+  @previous_writes.push(@latest_writes.put(write.field, @writes.size))
   @writes.push(write)
 }
