@@ -32,6 +32,8 @@ counting from 1. A line that begins with `#` is a comment.
 | `SESSION: copy FIELD [at N] to FIELD` | Makes a tracked copy |
 | `SESSION: compose FIELD "TEMPLATE"` | Builds a value from text and other fields, and tracks each part |
 | `SESSION: delete FIELD` | Removes a field from now on, and keeps its history |
+| `SESSION: savepoint NAME` | Marks the transaction's place |
+| `SESSION: rollback to NAME` | Takes back every `set`, `copy`, `compose` and `delete` since that mark |
 | `[SESSION:] get FIELD [at N]` | Prints a value, `[deleted]`, `[erased]` or `[unset]` |
 | `show [OWNER] [at N]` | Prints a snapshot |
 | `history FIELD` | Prints every version of a field |
@@ -70,6 +72,25 @@ be copied and filled in, blanks and all. A receipt counts each version of which 
 
 `compose` is refused if a reference can't be copied, or if the result would have over 1,000,000 bytes
 or 1,000 parts. It then reads and writes nothing.
+
+## Taking back a slip
+Writing over a slip puts both versions in the history. A rollback leaves the slip out:
+
+    ann: savepoint before-letter
+    ann: compose desk/letter "Dear {bob/name}"
+    ann: rollback to before-letter
+    ann: compose desk/letter "Dear {ada/name}"
+
+Neither line prints anything unless it's refused. The transaction carries on from the mark, and still
+sees the moment at which it began. A write that's taken back makes no version and causes no conflict.
+
+A savepoint is named as a session is, and ends with its transaction. Marking a name again drops its
+earlier mark. A rollback keeps its own savepoint and drops those that were marked after it. One to a
+name that isn't marked is refused, and changes nothing.
+
+A rollback hides nothing from an erasure. Ann has read Bob's name, so erasing Bob before she commits
+stops her transaction. So it would if she had written to one of his fields and taken that back. A
+stopped transaction can't roll back.
 
 ## The files
 A store is a folder with a log in numbered files, of about `init --file-bytes N` each. An entry is one

@@ -65,6 +65,8 @@ fn take_step(edit store: Store, session: Name, step: Step) {
     :copy_value(from, to) => store.engine.copy_value(session, from.field, from.at, to)
     :compose(field, template) => store.engine.compose(session, field, template)
     :delete(field) => store.engine.delete(session, field)
+    :savepoint(name) => store.engine.mark_savepoint(session, name)
+    :roll_back_to(name) => store.engine.roll_back_to(session, name)
     :commit => match store.commit(session) {
       some(moment) => Console.print("{session}: committed moment {moment}")
       none => Console.print("{session}: committed, with nothing to write")

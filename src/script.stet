@@ -11,6 +11,8 @@ pub type Step =
   | copy_value(from: Lookup, to: Field)
   | compose(Field, List<Piece>)
   | delete(Field)
+  | savepoint(Name)
+  | roll_back_to(Name)
   | commit
   | abort
 
@@ -77,6 +79,9 @@ fn parse_step(words: [Str], quoted: Str) -> Step {
     return :compose(field_in(field), parse_template(text_in(quoted)) else fail Mistake.bad_template)
   }
 
+  if words is ["savepoint", ..] { return :savepoint(savepoint_in(words[1..], quoted)) }
+  if words is ["rollback", "to", ..] { return :roll_back_to(savepoint_in(words[2..], quoted)) }
+
   if not quoted.is_empty() { fail Mistake.unknown }
   match words {
     ["begin"] => :begin
@@ -97,6 +102,10 @@ fn lookup_in(words: [Str]) -> Lookup {
     [field, "at", moment] => Lookup { field: field_in(field), at: moment_in(moment) }
     else => fail Mistake.unknown
   }
+}
+
+fn savepoint_in(words: [Str], quoted: Str) -> Name {
+  if words is [name] and quoted.is_empty() { name_in(name) } else { fail Mistake.bad_name }
 }
 
 fn text_in(quoted: Str) -> Text { json.try_decode<Text>(quoted) else fail Mistake.bad_value }

@@ -13,6 +13,8 @@ test "each step of a session" {
       :reference(Lookup { field: email }),
     ]))
   expect parse("ann: delete ada/email") == :step("ann", :delete(email))
+  expect parse("ann: savepoint step-1") == :step("ann", :savepoint("step-1"))
+  expect parse("ann: rollback to to") == :step("ann", :roll_back_to("to"))
   expect parse("ann: commit") == :step("ann", :commit)
   expect parse("ann: abort") == :step("ann", :abort)
 }
@@ -28,12 +30,20 @@ test "any text can be a value" (value: Text) {
 test "mistakes" {
   expect parse([0xff]) fails :not_utf8
   expect parse(each("begin", "ann:", `"a"`, "ann: commit now", `ann: get a/b "c"`)) fails :unknown
+  expect parse(each("ann: rollback", "ann: rollback a")) fails :unknown
   expect parse(each("Ann: begin", ": begin")) fails :bad_name
   expect parse("get email") fails :bad_field
   expect parse("get a/b at {each("-1", "x", "99999999999999999999")}") fails :bad_moment
   expect parse("ann: set a/b {each("", "c", `"c`, `"c" d`, `c "d"`)}") fails :bad_value
   expect parse("ann: compose a/b {each("", "c", `"c`, `"c" d`, `c "d"`)}") fails :bad_value
   expect parse(`ann: compose a/b "{c}"`) fails :bad_template
+}
+
+test "a savepoint needs a session and one good name" {
+  (step, name) =
+    (each("savepoint", "rollback to"), each("", "Before", "a/b", "a b", `"a"`, `a "b"`))
+  expect parse("ann: {step} {name}") fails :bad_name
+  expect parse("{step} a") fails :unknown
 }
 
 test "an erase line needs its newline" {
@@ -48,6 +58,8 @@ table Word   | text: Str {
   set        | "set"
   copy_value | "copy"
   compose    | "compose"
+  savepoint  | "savepoint"
+  rollback   | "rollback"
   at         | "at"
   to         | "to"
   field      | "a/b"
