@@ -40,9 +40,12 @@ pub type Item = text(Text) | reference(field: Text, at: Int?)
 
 data Write { field: Text, cell: Cell }
 
+data Savepoint { name: Text, writes: List<Write> }
+
 data Work {
   snapshot: Int,
   writes: List<Write> = [],
+  savepoints: List<Savepoint> = [],
   people_touched: Set<Text> = Set(),
   is_stopped: Bool = false,
 }
@@ -165,6 +168,24 @@ pub fn Model.compose(edit self, session: Str, to: Str, items: [Item]) {
   }
 
   @write(session, to, cell)
+}
+
+pub fn Model.has_savepoint(self, session: Str) -> Bool {
+  @sessions.get(session) is some(work) and not work.savepoints.is_empty()
+}
+
+pub fn Model.mark_savepoint(edit self, session: Str, name: Str) {
+  writes = @work(session).writes
+  @sessions[session].savepoints.retain(savepoint => savepoint.name != name)
+  @sessions[session].savepoints.push(Savepoint { name, writes })
+}
+
+pub fn Model.roll_back_to(edit self, session: Str, name: Str) {
+  position = @work(session).savepoints.find_where(savepoint => savepoint.name == name)
+    else fail Refused { reason: "there's no such savepoint" }
+  edit work = @sessions[session]
+  work.writes = work.savepoints[position].writes
+  work.savepoints.truncate(position + 1)
 }
 
 pub fn Model.commit(edit self, session: Str) -> Text {

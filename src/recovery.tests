@@ -138,7 +138,7 @@ test "whatever fails while an erasure is resumed, it's finished" with scenarios 
   resume_while_failing(each(1, wide_seed), :several_each, each(Stage.all))
 }
 
-const wide_seed: u32 = 55
+const wide_seed: u32 = 109
 
 // If an edit to the random sessions breaks this, find another seed.
 test "the wide store's erasure takes several files, and several commits in one" with scenarios {

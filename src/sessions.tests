@@ -8,6 +8,7 @@ import ./main as lethe
 import ./model { Item, Model }
 
 const session_names: List<Text> = ["ann", "ben", "cat"]
+const savepoint_names: List<Text> = ["p", "q", "r"]
 
 // Some begin alike, and `ada-2/a` sorts before `ada/a` as text, though `ada` comes before `ada-2`.
 const people: List<Text> = ["ada", "ada-2", "adam", "desk"]
@@ -56,6 +57,11 @@ fn Author.add_step(edit self, session: Str) {
     @model.begin(session)
   }
 
+  // These come on top of the step, so that even a short transaction has several.
+  while @rng.below(3) > 0 {
+    @add_savepoint_line(session) catch e { @expected += "{session}: refused: {e.reason}\n" }
+  }
+
   match @rng.below(21) {
     0..=3 => {
       value = @new_value()
@@ -83,6 +89,17 @@ fn Author.add_step(edit self, session: Str) {
       @script += "{session}: commit\n"
       @expected += @model.commit(session)
     }
+  }
+}
+
+fn Author.add_savepoint_line(edit self, session: Str) {
+  name = @pick(savepoint_names)
+  if @rng.below(3) > 0 {
+    @script += "{session}: savepoint {name}\n"
+    @model.mark_savepoint(session, name)
+  } else {
+    @script += "{session}: rollback to {name}\n"
+    @model.roll_back_to(session, name)
   }
 }
 
