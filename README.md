@@ -138,6 +138,11 @@ that has one.
   the commit records it, so an erasure that reaches a part reaches what was made from it.
 - In an open transaction, `compose` is refused for its leftmost reference that can't be copied, or else
   for being over a limit, and for nothing else. A refusal leaves the transaction as it was.
+- A rollback leaves exactly the writes that the transaction had when that name was last marked, with
+  their links, and only those count from then on in its reads, its conflicts and its commit. It keeps
+  that savepoint and the earlier ones, drops the later ones, and changes nothing that's committed.
+- In an open transaction, a rollback is refused exactly when the name isn't marked, and then changes
+  nothing. A transaction begins with no savepoint, and marking one name leaves the others as they were.
 - An erasure blanks every part in the person's fields, and every part that's linked to one by any chain.
   Every other part keeps its text and its place. Its receipt's count of versions is exactly those that
   lost a part, and it changes no other version.
@@ -145,8 +150,8 @@ that has one.
   at any moment finds the same version as before.
 - Erasing two people leaves every part of every version the same in either order.
 - An erasure stops exactly the transactions that have read a value that it changes, or have written to
-  the person's fields. A stopped one stays stopped until it ends, and its commit is refused and changes
-  no history.
+  the person's fields, even in a step that was taken back. A stopped one stays stopped until it ends, and
+  its commit is refused and changes no history.
 - Only `get`, `copy` and `compose` count as reads, and none is forgotten until its transaction ends. No
   step of one session changes another's transaction.
 
@@ -199,4 +204,5 @@ read or wrote it.
 - Scripts of erasures are cut at random, and one line at every byte, in a file and on standard input.
 - Random stores have two people erased in both orders.
 - The built program erases from a hundred values of the largest size, and traces one 20,000 levels deep.
+- It rolls back through half a million savepoints, and no file holds what was taken back.
 - A real erasure from a million versions is killed twice.

@@ -38,11 +38,41 @@ pub type Engine { pub readonly history: History, sessions: Map<Name, Session> = 
       every write in transaction.writes { write.matches_links(@history) }
     }
   }
-  // No step of any session changes a transaction's snapshot, or a write that it has made.
+  // No step of any session changes a transaction's snapshot, or hides whose fields it has written.
   claim every method {
     every name, session in old @sessions {
       if session is :open(was) and @sessions.get(name) is some(:open(now)) {
-        was.writes.is_prefix_of(now.writes) and now.snapshot == was.snapshot
+        now.snapshot == was.snapshot and every person: Name {
+          if was.has_written_to(person) { now.has_written_to(person) }
+        }
+      }
+    }
+  }
+  // A write stays as it was made, unless a rollback takes it back.
+  claim every method except [roll_back_to] {
+    every name, session in old @sessions {
+      if session is :open(was) and @sessions.get(name) is some(:open(now)) {
+        was.writes.is_prefix_of(now.writes)
+      }
+    }
+  }
+  // No other step adds, drops or moves a savepoint, or changes the writes that it stands for.
+  claim every method except [mark_savepoint, roll_back_to] {
+    every name, session in old @sessions {
+      if session is :open(was) and @sessions.get(name) is some(:open(now)) {
+        identical(now.savepoints, was.savepoints)
+          and every marked: Name { now.writes_at(marked) == was.writes_at(marked) }
+      }
+    }
+  }
+  // Only a write to a person's field counts as one.
+  claim every method {
+    every name, session in @sessions {
+      every person: Name {
+        if session is :open(now) and now.has_written_to(person) {
+          (any write in now.writes { write.field.owner == person })
+            or ((old @sessions).get(name) is some(:open(was)) and was.has_written_to(person))
+        }
       }
     }
   }
@@ -116,6 +146,7 @@ pub fn Engine.begin(edit self, session: Name) {
     @transaction(session) is some(begun)
       and begun.snapshot == @history.now()
       and begun.writes.is_empty()
+      and begun.savepoints.marks.is_empty()
   }
 
   if @sessions.has(session) { fail Refusal.already_open }
@@ -224,11 +255,41 @@ pub fn Engine.compose(edit self, session: Name, take field: Field, template: [Pi
 }
 
 pub fn Engine.mark_savepoint(edit self, session: Name, name: Name) {
+  claim @keeps_others(old self, session)
+  claim succeeds == ((old self).transaction(session) is not none)
+
+  // This name now stands for the writes so far, and every other for what it did before.
+  claim if (old self).transaction(session) is some(was) {
+    @transaction(session) is some(now)
+      and now.writes == was.writes
+      and now.savepoints.adds_mark(was.savepoints, name)
+      and now.writes_at(name) == was.writes[..]
+      and every other: Name {
+        other == name or now.writes_at(other) == was.writes_at(other)
+      }
+  }
+
   edit transaction = open_transaction(edit @sessions, session)
   transaction.mark_savepoint(name)
 }
 
 pub fn Engine.roll_back_to(edit self, session: Name, name: Name) {
+  claim @keeps_others(old self, session)
+  claim if (old self).transaction(session) is none { fails }
+
+  // It leaves the savepoint's writes, links and all, and each mark that's left stands for the same.
+  claim if (old self).transaction(session) is some(was) {
+    @transaction(session) is some(now)
+      and if was.writes_at(name) is some(marked) {
+        succeeds
+          and now.writes == marked
+          and now.savepoints.drops_marks_after(was.savepoints, name)
+          and every kept, _ in now.savepoints.marks { now.writes_at(kept) == was.writes_at(kept) }
+      } else {
+        fails Refusal.no_savepoint and identical(now, was)
+      }
+  }
+
   edit transaction = open_transaction(edit @sessions, session)
   transaction.roll_back_to(name)
 }
@@ -339,7 +400,7 @@ pub fn Engine.erase(edit self, person: Name) -> Erasure {
   claim every name, session in old @sessions {
     if session is :open(transaction)
         and ((any id in transaction.values_read { must_erase(old @history.versions, id, person) })
-          or (any write in transaction.writes { write.field.owner == person })) {
+          or transaction.has_written_to(person)) {
       @sessions.get(name) is some(:stopped)
     } else {
       @sessions.get(name) is some(now) and identical(now, session)

@@ -59,13 +59,27 @@ pub type Transaction {
   claim every field: Field {
     @latest_writes.get(field) == @writes.find_last_where(write => write.field == field)
   }
+  claim @previous_writes.size == @writes.size
+  claim every position, write in @writes {
+    @previous_writes[position]
+      == @writes[..position].find_last_where(each => each.field == write.field)
+  }
   claim every position, write in @writes {
     has_known_source(write, @writes[..position], @values_read)
       and has_known_links(write, @writes[..position], @values_read)
   }
+  // The savepoints are places among the writes, in order.
+  claim every _, mark in @savepoints.marks {
+    mark.write_count <= @writes.size and every _, other in @savepoints.marks {
+      if other.rank <= mark.rank { other.write_count <= mark.write_count }
+    }
+  }
+  claim every method { @snapshot == old @snapshot }
   // A write is never changed, so a copy keeps its link.
-  claim every method {
-    (old @writes).is_prefix_of(@writes) and @snapshot == old @snapshot
+  claim every method except [roll_back_to] { (old @writes).is_prefix_of(@writes) }
+  claim every method except [roll_back_to] { identical(@owners_taken_back, old @owners_taken_back) }
+  claim every method except [mark_savepoint, roll_back_to] {
+    identical(@savepoints, old @savepoints)
   }
   // A read is never forgotten.
   claim every method {
@@ -364,12 +378,42 @@ fn Transaction.fill_piece(self, history: History, piece: Piece) -> List<Filling>
   }
 }
 
+// The writes that the transaction had at a savepoint, if that name is marked.
+pub spec fn Transaction.writes_at(self, name: Name) -> [Write]? {
+  @writes[..(try @savepoints.marks.get(name)).write_count]
+}
+
+// Whether it has ever written to one of the person's fields, even if it took that back.
+pub spec fn Transaction.has_written_to(self, person: Name) -> Bool {
+  (any write in @writes { write.field.owner == person }) or @owners_taken_back.has(person)
+}
+
 pub fn Transaction.mark_savepoint(edit self, name: Name) { @savepoints.mark(name, @writes.size) }
 
 // Takes back the writes since a savepoint. Reads stay, since the session has seen those values.
 pub fn Transaction.roll_back_to(edit self, name: Name) {
+  spec was = old self
+  claim if was.writes_at(name) is some(marked) {
+    succeeds and @writes == marked and @savepoints.drops_marks_after(was.savepoints, name)
+  } else {
+    fails Refusal.no_savepoint and identical(self, was)
+  }
+
+  claim identical(@values_read, was.values_read)
+  claim every person: Name { @has_written_to(person) == was.has_written_to(person) }
+
   write_count = @savepoints.return_to(name) else fail Refusal.no_savepoint
   for position in reverse write_count..@writes.size {
+    invariant every each: Field {
+      @latest_writes.get(each) == @writes[..position].find_last_where(write => write.field == each)
+    }
+
+    invariant every person: Name {
+      @owners_taken_back.has(person)
+        == (was.owners_taken_back.has(person)
+          or any done in position..@writes.size { @writes[done].field.owner == person })
+    }
+
     field = @writes[position].field
     @owners_taken_back.add(field.owner)
     match @previous_writes[position] {
