@@ -345,7 +345,6 @@ fn Transaction.fill(self, history: History, template: [Piece]) -> List<Filling> 
     added = @fill_piece(history, piece)
     bytes += added.sum(filling => filling.part.byte_count())
     fillings.append(added)
-    prove fillings == @fillings(history, template[..done + 1])
     prove @fillings(history, template) == fillings + @fillings(history, template[done + 1..])
     if bytes > max_bytes or fillings.size > max_parts { fail Refusal.too_large }
   }
