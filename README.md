@@ -105,7 +105,10 @@ An erasure doesn't reach backups, hard links to log files, scripts, printed outp
 someone typed again by hand, or disk blocks that the file system has freed. Names of owners and fields
 stay, as does the number of a value's parts. NOTES.md has the finer rules.
 
-A shortened log file hints at how much was erased. No entry tells how long a blanked part was, but the
+An erased copy still points to its original. If a text was copied or filled in from the desk's field to
+Ada's, then after her erasure `trace` leads to the desk's text, and so shows what her field held.
+
+A shortened log file hints at how much was erased. No marker tells how long its part was, but the
 log isn't cut anew, so a file that was once full, and is now short, has lost at least the difference.
 
 ## If the log goes back in time
@@ -126,65 +129,78 @@ that has one.
   erase again after one.
 
 ## How sure it is
-**Proved,** of the history and sessions in memory:
-- A read finds the field's latest version at that moment, and none only if there is none. A
-  transaction reads its own last write, or else the moment at which it began, unless it names a moment.
-- A commit adds all of its writes as one new moment, or adds nothing, and leaves earlier moments as
-  they were. One that hasn't been stopped is refused exactly when one of the fields that it writes has
-  been committed since it began.
-- A copy holds the value that its session sees, and is linked to that version. A composed value holds
-  its template's texts and all the parts that its session sees at its references, in order, and each of
-  those is linked to its original. A `set` or a `delete` has no link. No later step changes a link, and
-  the commit records it, so an erasure that reaches a part reaches what was made from it.
+What happens in memory is proved, and so is the order of the main steps on disk. **What ends up in the
+files is only tested,** including that none holds an erased value, or a write that was taken back. The
+proofs don't rule out a panic.
+
+**Proved of transactions,** in memory:
+- A read finds the field's latest version at that moment, if it has one. Unless it names a moment, a
+  transaction reads its own last write, or else the moment at which it began.
+- A commit adds all of its writes as one new moment, or adds nothing. Earlier moments stay as they were.
+- Unless an erasure has stopped it, a transaction's commit is refused exactly when a field that it
+  writes has been committed since it began.
+- A copy holds the value that its session sees. A composed value holds its template's text and the
+  values that its session sees at the references, in order.
+- Each part that's copied or filled in is linked to its original, and keeps that link when it's
+  committed. A `set` or a `delete` has no link.
 - In an open transaction, `compose` is refused for its leftmost reference that can't be copied, or else
-  for being over a limit, and for nothing else. A refusal leaves the transaction as it was.
+  for being over a limit, and for nothing else. A refusal changes nothing. Counting a part's bytes is
+  only tested.
+- No step of one session changes another's transaction.
+
+**Proved of savepoints,** in memory:
 - A rollback leaves exactly the writes that the transaction had when that name was last marked, with
-  their links, and only those count from then on in its reads, its conflicts and its commit. It keeps
-  that savepoint and the earlier ones, drops the later ones, and changes nothing that's committed.
+  their links. A write that's taken back can't be read, cause a conflict or be committed.
+- A rollback keeps its savepoint and the earlier ones, drops the later ones, and changes nothing that's
+  committed.
 - In an open transaction, a rollback is refused exactly when the name isn't marked, and then changes
-  nothing. A transaction begins with no savepoint, and marking one name leaves the others as they were.
-- An erasure blanks every part in the person's fields, and every part that's linked to one by any chain.
-  Every other part keeps its text and its place. Its receipt's count of versions is exactly those that
-  lost a part, and it changes no other version.
-- Afterwards none of the person's fields has a part left at any moment, and every read of any field
-  at any moment finds the same version as before.
-- Erasing two people leaves every part of every version the same in either order.
+  nothing.
+- A transaction begins with no savepoint, and marking one name leaves the others as they were.
+
+**Proved of erasures,** in memory:
+- An erasure blanks every part in the person's fields, at every moment, and every part that was copied
+  or filled in from one, by any chain. Every other part keeps its text and its place, and every read
+  finds the same version as before.
+- Its receipt counts exactly the versions that lost a part. The receipt's other counts are only tested.
+- Erasing two people, one straight after the other, leaves every part the same in either order.
 - An erasure stops exactly the transactions that have read a value that it changes, or have written to
-  the person's fields, even in a step that was taken back. A stopped one stays stopped until it ends, and
-  its commit is refused and changes no history.
-- Only `get`, `copy` and `compose` count as reads, and none is forgotten until its transaction ends. No
-  step of one session changes another's transaction.
+  the person's fields, even in a step that was taken back. Only a session's own `get`, `copy` and
+  `compose` count as its reads.
+- A stopped transaction stays stopped until it ends. Its commit is refused, and changes no history.
 
-These stop at the engine's calls. Of scripts, it's proved that a line is parsed as an erasure only if it
-ends with a newline. Reading the lines, the rest of parsing, including templates, passing each line to
-the right call and printing the answers, including `show`, `history` and `trace`, are only tested.
+**Proved of the order of steps on disk:**
+- A commit is confirmed only after its log entry is synced.
+- An erasure is logged before it rewrites a file. It's confirmed only after it has rewritten the file of
+  each version that it blanks, and it rewrites no other. Finding those files again in a later run is
+  only tested.
+- Each commit that an erasure prepares for a rewrite is whole, with just that erasure's parts newly
+  blanked.
+- If an unfinished erasure is found in the log, the store doesn't open until the rest is blanked and
+  those files are rewritten. Only then is it confirmed, with the receipt that was logged.
+- `erase` gives no receipt until the folder has passed the check below. A repeated receipt is that
+  person's own.
+- A new log file or a new receipt goes into the checkpoint after its entry is synced, and before the
+  store answers. A commit to a file that's counted already doesn't save the checkpoint.
+- A store opens only if it has every receipt that was found in its checkpoint, and holds nothing that
+  an erasure found in its log had to blank.
 
-**Proved,** of what the store writes:
-- It returns a commit only after its entry is synced, and notes the file that took it.
-- An erasure is logged before it rewrites a file. It's confirmed only after it has saved every file
-  that's noted for a version that it blanks, and it rewrites no other file.
-- Each commit that it writes back is whole, and has new markers for exactly the parts that it blanks.
-- If replaying the log leaves an erasure unconfirmed, the store doesn't open until it has blanked the
-  values that are left and saved every file that's noted for them. Only then does it confirm the
-  erasure, with the receipt that was logged.
-- `erase` gives no receipt until the check of the folder has passed, and a repeated receipt is that
-  person's own. What the check notices is only tested.
-- A new entry's file is counted in the checkpoint after the entry is synced, and before the store goes
-  on. Logging an entry in a file that's counted already doesn't save the checkpoint.
-- A new receipt goes into the checkpoint after its confirmation is synced, and before it's given.
-- A store that opens has every receipt that its checkpoint had. For each erasure that was replayed, no
-  version from before it holds a part that's in that person's fields or came through them.
+**Proved of scripts:** a line is parsed as an erasure only if it ends with a newline.
 
-These stop at the calls to the disk, and don't say what a file holds. So it's only tested that opening
-a store replays every entry and notes the right file for it, that a rewrite saves each of the file's
-entries and nothing else, that entries read back as they were written, and that no value is left in a
-torn entry or a half-written file. So are what survives a crash, that a crash never gets a store
-refused, noticing a lost file or commit, the order of the rewrites, the receipt's other counts, and
-that no entry tells a blanked part's length.
+**Only tested:**
+- Scripts: reading the lines, the rest of parsing, including templates, passing each line to the right
+  step, and printing the answers, including all of `show`, `history` and `trace`.
+- Writing the files: that a rewrite saves the prepared entries and nothing else, the order of the
+  rewrites, that no value is left in a torn entry or a half-written file, and that a marker doesn't tell
+  its part's length.
+- Opening a store: that the whole log and the checkpoint read back as they were written. So it's only
+  tested that a store is refused once it has lost a file, a commit or an erasure.
+- Crashes: that every confirmed commit and erasure survives one, and that the store then opens.
+- That one run has the store at a time, and what the checks below notice.
 
 **Checked each time a store is opened:** its checksums and order, that each copied or filled part holds
 its source's text or a marker, that every marker is owed to an erasure, that each receipt's count of
 versions matches its markers, that the log hasn't gone back, and that its folder has no other file.
+
 **Before each confirmation,** even a repeated one, the folder is
 checked again for other files, and each log file against the checksum that it had when this run last
 read or wrote it.
