@@ -58,3 +58,61 @@ restoring the whole folder brings them back with no warning.
   folder; a store inside a store; closed standard streams; and 40 runs at once.
 - Both sides of the limits of `compose`, a value of 200 MB, 200,000 open sessions, 20,000 log files,
   1,000 erasures in one script (11 s), CRLF, and bad names, moments and templates.
+
+## 2027-01-08, second review, at 2d3068e
+The code is the same as above, so that bug and those questions are still open. One new bug, which loses
+data.
+
+### Bug: saving over a script while it runs erases someone whom no script named
+Make the store of 20,000 candidates above. Start one list of withdrawals, and write the next to the same
+file while the first is still running (it takes about 13 s):
+
+    list() { echo "# withdrawn in $1"; seq -f 'erase c%g' $2 $3; }
+    list 2025 1000 1499 > purge
+    lethe run db purge > out &
+    sleep 1; list 2026 2500 2999 > purge
+    wait $!; echo $?; grep c1839 out
+
+- **Right:** c1839 is in neither list, and keeps her fields. The run either carries out the list that it
+  began with, or stops with an error. An erasure can't be undone, which is why rule 7 in NOTES.md rules
+  out the same harm from a script that's cut short.
+- **Seen,** in three runs of three, and with `< purge` too: exit code 0, no warning, and
+  `receipt 340: erased c1839: 10 versions …`. Her values are gone from the files. The rest of the first
+  list (c1339 to c1499) and the start of the second (c2500 to c2839) weren't erased.
+- **Changing only the comment does it too.** With `list 25. 1000 1499` as the second list, it erased c139
+  in place of c1339. With `list 2025. 1000 1499`, it erased c11339. Both runs went on to the end of the
+  list, and only then exited with 2.
+
+Replacing the script by `mv`, cutting it or adding to its end erased nobody wrongly.
+
+### For the owner to decide
+Each of these was seen, looks deliberate and could hurt a user. The numbers go on from those above.
+
+6. **Should a form still commit after its rollback was refused?** `s: begin`, `s: savepoint before`,
+   `s: set bob/name "Ada Quill"`, `s: rollback to befor` and `s: commit` report the refusal, and exit
+   with 1. But the slip is committed, and erasing Ada doesn't reach it, since it was typed.
+7. **Should a damaged end of the log be thrown away for good?** Make 100 small commits, and write zeros
+   over the last 4,096 bytes of the log. The next run, even a `show`, opens at moment 59 and says that it
+   dropped "an unfinished entry", though 41 confirmed commits are gone. And if just the file's last
+   newline is removed, the last commit is deleted from the file, though it's whole and its checksum is
+   right. Both are within the limit that you accepted, but the exit code is 0, and no copy is kept.
+8. **Should a long list of erasures take minutes?** On a store of 100,000 candidates with 10 fields each,
+   one erasure takes 1.4 s with the opening, and a script of 2,000 takes 169 s. Meanwhile every other run
+   fails with `another run is using the store`. README.md does say that each receipt checks every file.
+9. **Should an erasure that reports a failure still happen?** Create `db/.DS_Store` during a run, and then
+   send `erase ada`. It exits with 3, and says only to move that file out. But Ada's values are gone
+   already, and the next run confirms the erasure. The message doesn't say that it has begun.
+
+### What else was tried
+- Upgrades: 300 random stores went through three earlier releases (95bc2fd, 301e0ca and 4987be8) and this
+  one, with 683 erasures that were killed and then finished, mostly by the next release. Every answer
+  matched a store that only this release had written. Going back, a release either opened the store or
+  refused it, and changed no file. Owners and sessions had names such as `at`, `to`, `erase` and `null`.
+- The counts of versions, copies, log entries and files on 2,166 receipts, against what changed on disk.
+- A script from a terminal (with Ctrl-D or a hang-up halfway through an `erase` line), from a program that
+  waits for each answer, and through non-blocking pipes; and six signals halfway through a line.
+- 28 odd paths for a store. Two that lead through a folder that isn't there yet, such as `new/../db`, are
+  refused by `init`. An editor's files in the folder, a linked or missing settings.json, and
+  a folder that's renamed during a run were refused too.
+- Speed: 200,000 letters, rollbacks or chained copies in one transaction, names of 900 bytes, and rotas
+  that grow to 999 parts. None took over 9 s.
