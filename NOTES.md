@@ -40,10 +40,14 @@ SPEC.md is a short brief, so these were decided here.
     tracked to its sources.
 13. A write that's taken back never reaches a file or a moment, and causes no conflict.
 14. A rollback changes no other session's transaction, and nothing that's committed.
+15. No change to a running script's file erases someone whom the script that the run began with wouldn't
+    have erased.
 
 ## Other rules
 - A refused line is reported, and the script goes on. A mistake in a line ends the script, and drops its
   open transactions. Messages about mistakes never repeat the line.
+- If standard input is a file that's partly read, or open for writing too, it can be read only once. So
+  a change during that reading is noticed only by the file's size and time.
 - A transaction can read earlier moments, but none after the one at which it began. A value can be
   copied or filled in only if it has a part that isn't blank, even an empty one.
 - A bad field or moment between a template's braces is a mistake in the template.

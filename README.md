@@ -44,6 +44,12 @@ counting from 1. A line that begins with `#` is a comment.
 An `erase` line with no newline after it is a mistake, since it may have been cut short. Any other last
 line can do without one.
 
+A script in a file, named or given by `< FILE`, is read whole as the run begins, and is carried out as
+it stood then, whatever happens to the file afterwards. So it has to fit in memory twice over, and to
+be fully written before you start the run. If it changes during that first reading, the run says so and
+exits with 2, before it runs any line. From a pipe or a terminal, each line is answered as it arrives,
+so `cat FILE |` has no such protection.
+
 The exit code is 1 if anything was refused or left uncommitted, 2 for a mistake in the command line or
 the script, and 3 if the store is damaged, in use or can't be written. If the output can't be written,
 the script may stop partway, with 141 for a closed pipe and otherwise 101.
@@ -187,8 +193,8 @@ proofs don't rule out a panic.
 **Proved of scripts:** a line is parsed as an erasure only if it ends with a newline.
 
 **Only tested:**
-- Scripts: reading the lines, the rest of parsing, including templates, passing each line to the right
-  step, and printing the answers, including all of `show`, `history` and `trace`.
+- Scripts: reading the lines as they stood, the rest of parsing, including templates, passing each line
+  to the right step, and printing the answers, including all of `show`, `history` and `trace`.
 - Writing the files: that a rewrite saves the prepared entries and nothing else, the order of the
   rewrites, that no value is left in a torn entry or a half-written file, and that a marker doesn't tell
   its part's length.
@@ -218,6 +224,8 @@ read or wrote it.
 - After each simulated failure of a commit, an erasure or an older store's first opening, the log is
   taken back to before what was printed, and has to be refused.
 - Scripts of erasures are cut at random, and one line at every byte, in a file and on standard input.
+- A script's file is changed in six ways, at each file operation of its run. The built program has its
+  script saved over too, as a named file and as standard input.
 - Random stores have two people erased in both orders.
 - The built program erases from a hundred values of the largest size, and traces one 20,000 levels deep.
 - It rolls back through half a million savepoints, and no file holds what was taken back.

@@ -4,6 +4,7 @@ import io
 import system
 import ./engine { Engine }
 import ./field { Name }
+import ./input
 import ./log_files { FileBytes, Problem }
 import ./runner { Outcome }
 import ./script
@@ -32,23 +33,12 @@ const exit_store_failed: u8 = 3
 
 type BadScript { message: Text }
 
-const byte_order_mark = "\u{feff}"
-
-// Unlike the reader's own `read_line`, this keeps the newline, if there is one.
-fn read_line(edit input: io.Reader) -> List<u8>? {
-  start = input.position()
-  var line = try input.read_until('\n')
-  if input.position() - start > line.size { line.push('\n') }
-  if start == 0 and line.starts_with(byte_order_mark) { line.remove_range(0, byte_order_mark.size) }
-  line
-}
-
-// Each line runs as soon as it's read, so a person or another program can drive the sessions.
+// The script is opened first, since its file could change while the run waits for the store.
 fn run_script(folder: Path, path: Path?) -> Outcome {
-  var input = io.reader_or_stdin(path) catch e { fail BadScript { message: "{e}" } }
+  var lines = input.open(path) catch e { fail BadScript { message: "{e}" } }
   var opened = store.open(folder)
   var outcome = Outcome.done, line_number = 0
-  while (read_line(edit input) catch e { fail BadScript { message: "{e}" } }) is some(line) {
+  while (lines.read_line() catch e { fail BadScript { message: "{e}" } }) is some(line) {
     line_number += 1
     command = script.parse(line) catch mistake {
       fail BadScript { message: "line {line_number}: {mistake.message}" }
