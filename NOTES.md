@@ -42,6 +42,7 @@ SPEC.md is a short brief, so these were decided here.
 14. A rollback changes no other session's transaction, and nothing that's committed.
 15. No change to a running script's file erases someone whom the script that the run began with wouldn't
     have erased.
+16. Opening a store never deletes a whole entry.
 
 ## Other rules
 - A refused line is reported, and the script goes on. A mistake in a line ends the script, and drops its
@@ -74,6 +75,9 @@ SPEC.md is a short brief, so these were decided here.
   zero bytes in it, looks like a crash, so it's dropped, with a message, unless it confirmed a printed
   receipt. On a file system that shows old bytes after a power cut, a torn line may be refused, and has
   to be removed by hand.
+- If a dropped end begins with a whole entry, as when zeros start at its newline, that entry is kept,
+  and only the bytes after it are counted as dropped.
+- Only the log's last entry can do without its newline. In an earlier one that's damage.
 - A store is refused if a log file is gone that has held an entry, even just the start of an erasure.
 - An erasure whose receipt was printed counts as lost if either of its two entries is gone. The message
   names the first such receipt and its person, and any damage too.

@@ -128,6 +128,12 @@ A refusal leaves the log as it was, and the store opens again once the right fil
 from the first release gets its checkpoint when it's first opened, and that release can't open a store
 that has one.
 
+If the log's last entry has the right checksum and lacks only its newline, it's kept, and the newline is
+put back. An end that's cut short anywhere else, or has zeros in it, looks like a crash. So it's dropped,
+with no copy kept and no change to the exit code, and a message gives the file, the bytes dropped and the
+moment that's left. **Zeros can cover many confirmed commits,** and the store can't tell how many. It's
+refused only if the loss is in the list above.
+
 **Two things can still go unnoticed:**
 - Commits that are cut from the end of the last file, after the latest receipt. A commit saves the
   checkpoint only if it's the first entry in its file.
@@ -199,7 +205,8 @@ proofs don't rule out a panic.
   rewrites, that no value is left in a torn entry or a half-written file, and that a marker doesn't tell
   its part's length.
 - Opening a store: that the whole log and the checkpoint read back as they were written. So it's only
-  tested that a store is refused once it has lost a file, a commit or an erasure.
+  tested that a store is refused once it has lost a file, a commit or an erasure, and that opening it
+  never deletes a whole entry.
 - Crashes: that every confirmed commit and erasure survives one, and that the store then opens.
 - That one run has the store at a time, and what the checks below notice.
 
@@ -221,6 +228,8 @@ read or wrote it.
   of those failures.
 - Entries are damaged and torn at random. Log files are copied, edited, removed and put back, during a
   run and between runs. Between runs they're also cut, and taken from another copy of the store.
+- A log is cut in each kind of entry, with zeros or other bytes in place of the rest, and compared with
+  one that has just the whole entries.
 - After each simulated failure of a commit, an erasure or an older store's first opening, the log is
   taken back to before what was printed, and has to be refused.
 - Scripts of erasures are cut at random, and one line at every byte, in a file and on standard input.

@@ -15,7 +15,7 @@ const checksum_size = 8
 // JSON escapes tabs, so this is found only after a checksum.
 const entry_start = "\t\{\""
 
-// What a file holds. Whatever follows `whole_size` is an entry that a crash cut short.
+// What a file holds. Whatever follows `whole_size` looks like what a crash leaves.
 pub data Contents { entries: List<Entry>, whole_size: Size }
 
 pub data BadLine { number: Int }
@@ -38,6 +38,37 @@ pub fn decode(file: [u8]) -> Contents {
 
   if not could_be_torn(file[at..]) { fail BadLine { number: entries.size + 1 } }
   Contents { entries, whole_size: at }
+}
+
+// If what looks like a torn end begins with a whole entry, this puts a newline after that entry,
+// and returns true.
+pub fn restore_newline(edit file: List<u8>) -> Bool {
+  if file.is_empty() { return false }
+  start = if file[..file.size - 1].find_last('\n') is some(newline) { newline + 1 } else { 0 }
+  if not could_be_torn(file[start..]) { return false }
+
+  size = whole_entry_size(file[start..]) else return false
+  file.insert(start + size, '\n')
+  true
+}
+
+// Returns the size of the entry that these bytes begin with, if they have all of it.
+pub fn whole_entry_size(bytes: [u8]) -> Size? {
+  (stated, some(rest)) = bytes.cut('\t') else return none
+  wanted = try stated.parse_digits(16)
+  var sum: u32 = 0
+  for at, byte in rest {
+    sum = crc.crc32(sum, [byte])
+
+    // The start of an entry may match its checksum by chance, but it's never JSON.
+    if sum == wanted and is_json(rest[..at + 1]) { return stated.size + at + 2 }
+  }
+
+  none
+}
+
+fn is_json(bytes: [u8]) -> Bool {
+  json.find_error(bytes, from_request: false)?.cause != :not_json
 }
 
 // Each entry is synced before the next is written, so a crash can tear only one. That one lacks its

@@ -102,3 +102,18 @@ test "an entry of an unknown kind isn't taken for a torn one" {
   body = `{"merge":1}`
   expect decode("{checksum(body)}\t{body}\n") fails BadLine { number: 1 }
 }
+
+test "an entry of an unknown kind gets its newline back too" {
+  body = `{"merge":1}`
+  var file = "{checksum(body)}\t{body}".into_bytes()
+  expect restore_newline(edit file)
+  expect decode(file) fails BadLine { number: 1 }
+}
+
+test "a torn entry isn't whole just because its start matches the checksum" {
+  body = json.encode(commit_of(1, "é}")).into_bytes()
+  start = body[..each(0..body.size - 1)]
+  var file = concat([checksum(start), "\t", start, each("", "\0")])
+  expect not restore_newline(edit file)
+  expect decode(file) == Contents { entries: [], whole_size: 0 }
+}

@@ -79,8 +79,8 @@ pub unique type FoundLog {
   settings: Settings,
   checksums: List<u32>,  // Each file's, without any torn end.
   extent: Extent,
-  last_entries: List<u8>,
-  is_torn: Bool,
+  files_to_save: Map<Int, List<u8>>,  // The last file, and any that has had a newline put back.
+  torn_size: Int,
   lock: io.Lock,
 }
 
@@ -132,26 +132,36 @@ pub fn read_log(folder: Path, replay: fn(Int, Entry) fails OutOfPlace) -> FoundL
   }
 
   file_count = count_files(folder)
-  var checksums = List<u32>(), extent = Extent {}, last_entries = List<u8>(), is_torn = false
+  last_used = last_used_file(folder, file_count, settings.checkpoint)
+  var checksums = List<u32>(), extent = Extent {}
+  var files_to_save = Map<Int, List<u8>>(), torn_size = 0
   for file in 1..=file_count {
     var bytes = io.read(file_path(folder, file))
+    is_mended = file == last_used and entry.restore_newline(edit bytes)
     whole_size = replay_file(file, bytes, may_be_torn: file == file_count, found => {
       extent.add(file, found)
       replay(file, found)
     }) catch :damaged(_, line) {
-      lost = find_lost_erasure(folder, file_count, settings.checkpoint.receipts)
+      lost = find_lost_erasure(folder, file_count, last_used, settings.checkpoint.receipts)
       if lost is some(receipt) { fail Problem.damaged_and_lost(file, line, receipt) }
       fail Problem.damaged(file, line)
     }
 
-    is_torn = whole_size < bytes.size
+    torn_size = bytes.size - whole_size
     bytes.truncate(whole_size)
     checksums.push(checksum(bytes))
-    if file == file_count { last_entries = bytes }
+    if is_mended or file == file_count { files_to_save[file] = bytes }
   }
 
   if file_count == 0 { checksums.push(checksum("")) }
-  FoundLog { folder, settings, checksums, extent, last_entries, is_torn, lock }
+  FoundLog { folder, settings, checksums, extent, files_to_save, torn_size, lock }
+}
+
+// Returns the last file that has held an entry, or 0. A crash may have left one more, just begun.
+fn last_used_file(folder: Path, file_count: Int, checkpoint: Checkpoint) -> Int {
+  if file_count <= checkpoint.files { return file_count }
+  has_entry = entry.whole_entry_size(io.read(file_path(folder, file_count))) is not none
+  if has_entry { file_count } else { file_count - 1 }
 }
 
 // Returns the file's size, without any torn end.
@@ -170,7 +180,12 @@ fn replay_file(
 }
 
 // Searches a log that can't be replayed, and returns the first receipt that has lost an entry.
-fn find_lost_erasure(folder: Path, file_count: Int, receipts: [Receipt]) -> Receipt? {
+fn find_lost_erasure(
+  folder: Path,
+  file_count: Int,
+  last_used: Int,
+  receipts: [Receipt],
+) -> Receipt? {
   var unseen = Map<List<u8>, Receipt>()
   for receipt in receipts {
     for logged in [Entry.erasure_begun(receipt), Entry.erasure_confirmed(receipt.number)] {
@@ -179,7 +194,8 @@ fn find_lost_erasure(folder: Path, file_count: Int, receipts: [Receipt]) -> Rece
   }
 
   for file in 1..=file_count {
-    bytes = io.read(file_path(folder, file))
+    var bytes = io.read(file_path(folder, file))
+    if file == last_used { _ = entry.restore_newline(edit bytes) }
     (whole_lines, some(_)) = bytes.cut_last('\n') else continue
     for line in whole_lines.split('\n') { _ = unseen.swap_remove(line) }
   }
@@ -190,16 +206,21 @@ fn find_lost_erasure(folder: Path, file_count: Int, receipts: [Receipt]) -> Rece
 // Saves a new copy of the last file without its torn end, which may hold values too. A cut and a
 // sync wouldn't do: an entry whose sync once failed reads back whole, and no later sync saves it.
 pub fn FoundLog.open(take self) -> LogFiles {
-  FoundLog { folder, settings, checksums, extent, last_entries, is_torn, lock } = take self
-  path = file_path(folder, checksums.size)
-  io.save(path, last_entries)
-  if is_torn {
-    Log.line("dropped an unfinished entry from the end of {file_name(checksums.size)}")
-  }
+  FoundLog { folder, settings, checksums, extent, files_to_save, torn_size, lock } = take self
+  for file, bytes in files_to_save { io.save(file_path(folder, file), bytes) }
+  if torn_size > 0 { report_dropped(checksums.size, torn_size, extent.moment) }
 
-  var log = LogFiles { folder, settings, checksums, extent, tail: io.open_appender(path), lock }
+  tail = io.open_appender(file_path(folder, checksums.size))
+  var log = LogFiles { folder, settings, checksums, extent, tail, lock }
   log.note_files()
   log
+}
+
+// Zeros over many entries look just like one that's torn, so this can't say how many there were.
+fn report_dropped(file: Int, size: Int, moment: Size) {
+  amount: LogLine = if size == 1 { "1 byte" } else { "{size} bytes" }
+  loss: LogLine = "dropped {amount} that couldn't be read from the end of {file_name(file)}"
+  Log.line("{loss}, which leaves the store at moment {moment}")
 }
 
 // Returns the number of the entry's file, once the entry is durable.

@@ -30,7 +30,7 @@ test "entries come back in order after a power cut" {
 test "a torn end is cut off, with the value that it held" {
   fill()
   whole = copy Fs.files["db/000003.log"]
-  Fs.files["db/000003.log"] = concat([whole, entry.encode(commit_at(6)).trim_end()])
+  Fs.files["db/000003.log"] = concat([whole, entry.encode(commit_at(6)).trim_suffix("}\n")])
 
   expect replayed().size == 5
   expect Fs.files["db/000003.log"] == whole

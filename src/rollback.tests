@@ -297,7 +297,10 @@ fn erasure_lines(texts: [Text]) -> List<Text> {
 fn check_rollback(texts: [Text]) {
   (right, listing, receipts) = (disk.log_texts(), run(survey).stdout, run("receipts"))
   files: Files = texts.map(text => some(text))
-  if erasure_lines(right).any(line => not texts.any(text => text.contains(line))) {
+
+  // The log's last entry counts without its newline.
+  ended = texts + ["{texts[texts.size - 1]}\n"]
+  if erasure_lines(right).any(line => not ended.any(text => text.contains(line))) {
     expect refusal_of(files).stderr.contains(" receipt ")
     return
   }

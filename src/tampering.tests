@@ -81,7 +81,7 @@ fn leave(leftover: Leftover) {
     :nothing => last
     :torn_end => last + "0123"
     :unconfirmed_erasure => Text(last[..confirmation_start])
-    :torn_confirmation => Text(last.trim_end())
+    :torn_confirmation => Text(last.trim_suffix("}\n"))
   })
 }
 
