@@ -150,3 +150,21 @@ test "a damaged log isn't said to have lost an erasure that lacks only its newli
     expect disk.log_texts() == [damaged]
   })
 }
+
+test "an emptied last file gets the store refused, until its entry is back" with scenarios {
+  refusal = CommandResult {
+    exit_code: 3,
+    stderr: "lethe: \"000002.log\" has held an entry, and no longer has a whole one\n",
+  }
+
+  with_log(:one_entry_each, counted: 2, ["{ada_entry}\n", ""], () => {
+    expect run(add_cy) == refusal
+    write_file(log_path(1), bob_entry[..40])
+    expect run_command("erase db ada") == refusal
+    expect disk.log_texts() == ["{ada_entry}\n", Text(bob_entry[..40])]
+
+    write_file(log_path(1), bob_entry)
+    expect run("receipts\nshow\n{add_cy}")
+      == CommandResult { stdout: "{with_bob}s: committed moment 3\n" }
+  })
+}
