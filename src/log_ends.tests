@@ -168,3 +168,10 @@ test "an emptied last file gets the store refused, until its entry is back" with
       == CommandResult { stdout: "{with_bob}s: committed moment 3\n" }
   })
 }
+
+test "a file that a crash left empty takes the next commit" with scenarios {
+  with_log(:one_entry_each, counted: 1, ["{ada_entry}\n", ""], () => {
+    expect run("show") == CommandResult { stdout: with_ada }
+    expect run("show\n{add_cy}") == CommandResult { stdout: "{with_ada}s: committed moment 2\n" }
+  })
+}

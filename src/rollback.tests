@@ -240,6 +240,32 @@ test "whatever fails, a commit that has been confirmed or shown can't lose its f
   })
 }
 
+test "whichever file has no whole entry left, the store is refused" (
+  layout: Layout,
+  steps: Steps,
+  from_end: u8,
+  kept: u16,
+  zeros: u8,
+  has_begun_next: Bool,
+) with scenarios {
+  with_empty_store(layout, () => {
+    play([Step.commit(:ada)] + steps)
+    texts = disk.log_texts()
+    index = texts.size - 1 - Int(from_end) % texts.size
+    first_entry = texts[index].lines()[0]
+    var files = read_files(texts.size + 1)
+    files[index] = first_entry[..Int(kept) % first_entry.size] + "\0".repeat(zeros)
+
+    // A file that a crash left empty shows that the one before it was used, with no checkpoint.
+    if has_begun_next {
+      files[texts.size] = ""
+      make_first_release(layout)
+    }
+
+    _ = refusal_of(files)
+  })
+}
+
 test "a file that has never held an entry isn't missed" with scenarios {
   with_empty_store(:one_entry_each, () => {
     earlier = each(0, 1)
@@ -308,9 +334,10 @@ fn check_rollback(texts: [Text]) {
   write_files(files)
   result = run(survey)
   if result.exit_code == 0 {
-    // All that can go unnoticed is the end of the last file.
+    // All that can go unnoticed is the end of the last file, after its first entry.
     last = right.size - 1
     expect texts[..last] == right[..last] and right[last].starts_with(texts[last])
+    expect texts[last].starts_with(right[last].lines()[0])
     expect run("receipts") == receipts
     for line in result.stdout.lines() {
       if line.contains(" at ") { expect listing.contains(line) }
