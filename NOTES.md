@@ -78,7 +78,9 @@ SPEC.md is a short brief, so these were decided here.
 - If a dropped end begins with a whole entry, as when zeros start at its newline, that entry is kept,
   and only the bytes after it are counted as dropped.
 - Only the log's last entry can do without its newline. In an earlier one that's damage.
-- A store is refused if a log file is gone that has held an entry, even just the start of an erasure.
+- A store is refused if a log file that has held an entry, even just the start of an erasure, is gone or
+  has no whole one. The message names an emptied file only if there's no other reason to refuse.
+- A log file is known to have held an entry if the checkpoint counts it, or a later file exists.
 - An erasure whose receipt was printed counts as lost if either of its two entries is gone. The message
   names the first such receipt and its person, and any damage too.
 - A file's name has quotes in a message, as in `"000003.log" is missing`.

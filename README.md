@@ -120,7 +120,7 @@ log isn't cut anew, so a file that was once full, and is now short, has lost at 
 ## If the log goes back in time
 The folder's settings.json has a *checkpoint* of how far the log has gone. It holds counts and
 receipts, and no values. `run` and `erase` refuse a store, before they answer anything, if:
-- a log file that has held a commit or an erasure is gone;
+- a log file that has held a commit or an erasure is gone, or has no whole entry left;
 - the log no longer has an erasure whose receipt was printed, or holds a value that one erased;
 - it has lost a commit from before its last file, or from before the latest receipt.
 
@@ -135,8 +135,8 @@ moment that's left. **Zeros can cover many confirmed commits,** and the store ca
 refused only if the loss is in the list above.
 
 **Two things can still go unnoticed:**
-- Commits that are cut from the end of the last file, after the latest receipt. A commit saves the
-  checkpoint only if it's the first entry in its file.
+- Commits that are cut from the end of the last file, after its first entry and the latest receipt. A
+  commit saves the checkpoint only if it's the first entry in its file.
 - A restore of the whole folder, since that takes settings.json back too. It can undo an erasure, so
   erase again after one.
 
@@ -227,7 +227,8 @@ read or wrote it.
   the run that finishes an erasure that was killed at any of four stages. Random stores meet a sample
   of those failures.
 - Entries are damaged and torn at random. Log files are copied, edited, removed and put back, during a
-  run and between runs. Between runs they're also cut, and taken from another copy of the store.
+  run and between runs. Between runs they're also cut, emptied, and taken from another copy of the
+  store.
 - A log is cut in each kind of entry, with zeros or other bytes in place of the rest, and compared with
   one that has just the whole entries.
 - After each simulated failure of a commit, an erasure or an older store's first opening, the log is

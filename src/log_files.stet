@@ -45,6 +45,7 @@ pub type Problem =
   | in_use
   | stray(name: Text)
   | missing(file: Int)
+  | emptied(file: Int)
   | damaged(file: Int, line: Int)
   | changed(file: Int)
   | miscounted
@@ -60,6 +61,7 @@ pub Problem is Shown {
       :in_use => "another run is using the store"
       :stray(name) => "{name} isn't one of the store's files, so move it out of the folder"
       :missing(file) => "{file_name(file)} is missing"
+      :emptied(file) => "{file_name(file)} has held an entry, and no longer has a whole one"
       :damaged(file, line) => "{file_name(file)} is damaged at line {line}"
       :changed(file) => "{file_name(file)} was changed by something else during this run"
       :miscounted =>
@@ -81,6 +83,7 @@ pub unique type FoundLog {
   extent: Extent,
   files_to_save: Map<Int, List<u8>>,  // The last file, and any that has had a newline put back.
   torn_size: Int,
+  emptied: List<Int>,  // The files that have held an entry, and now have no whole one.
   lock: io.Lock,
 }
 
@@ -134,7 +137,7 @@ pub fn read_log(folder: Path, replay: fn(Int, Entry) fails OutOfPlace) -> FoundL
   file_count = count_files(folder)
   last_used = last_used_file(folder, file_count, settings.checkpoint)
   var checksums = List<u32>(), extent = Extent {}
-  var files_to_save = Map<Int, List<u8>>(), torn_size = 0
+  var files_to_save = Map<Int, List<u8>>(), torn_size = 0, emptied = List<Int>()
   for file in 1..=file_count {
     var bytes = io.read(file_path(folder, file))
     is_mended = file == last_used and entry.restore_newline(edit bytes)
@@ -147,6 +150,7 @@ pub fn read_log(folder: Path, replay: fn(Int, Entry) fails OutOfPlace) -> FoundL
       fail Problem.damaged(file, line)
     }
 
+    if whole_size == 0 and file <= last_used { emptied.push(file) }
     torn_size = bytes.size - whole_size
     bytes.truncate(whole_size)
     checksums.push(checksum(bytes))
@@ -154,7 +158,7 @@ pub fn read_log(folder: Path, replay: fn(Int, Entry) fails OutOfPlace) -> FoundL
   }
 
   if file_count == 0 { checksums.push(checksum("")) }
-  FoundLog { folder, settings, checksums, extent, files_to_save, torn_size, lock }
+  FoundLog { folder, settings, checksums, extent, files_to_save, torn_size, emptied, lock }
 }
 
 // Returns the last file that has held an entry, or 0. A crash may have left one more, just begun.
@@ -206,7 +210,12 @@ fn find_lost_erasure(
 // Saves a new copy of the last file without its torn end, which may hold values too. A cut and a
 // sync wouldn't do: an entry whose sync once failed reads back whole, and no later sync saves it.
 pub fn FoundLog.open(take self) -> LogFiles {
-  FoundLog { folder, settings, checksums, extent, files_to_save, torn_size, lock } = take self
+  FoundLog { folder, settings, checksums, extent, files_to_save, torn_size, emptied, lock } =
+    take self
+
+  // This is the last reason to refuse a log, since the others can say more of what was lost.
+  if emptied.first() is some(file) { fail Problem.emptied(file) }
+
   for file, bytes in files_to_save { io.save(file_path(folder, file), bytes) }
   if torn_size > 0 { report_dropped(checksums.size, torn_size, extent.moment) }
 
