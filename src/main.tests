@@ -384,6 +384,29 @@ test "a copy of a file that's made during a run holds up the receipt" with scena
   })
 }
 
+const may_have_begun =
+  "; the erasure of ada may have begun, and isn't confirmed, so ask for it again\n"
+
+test "an erasure that fails over a stray file says that it may have begun" with scenarios {
+  with_store(() => {
+    session = start_command("run db")
+    session.type_text("show at 0\n")
+    expect becomes_true(1s, () => session.stdout() == "moment 0\n")
+    write_file("db/.DS_Store", "")
+    session.type_text("erase ada\n")
+
+    cause = `lethe: ".DS_Store" isn't one of the store's files, so move it out of the folder`
+    expect session.wait_for_exit(1m) == 3 and session.stdout() == "moment 0\n"
+    expect session.stderr() == cause + may_have_begun
+
+    // This one can't open the store, so it changes nothing.
+    expect run_command("erase db bob") == CommandResult { exit_code: 3, stderr: "{cause}\n" }
+
+    remove_file("db/.DS_Store")
+    expect run_command("erase db ada").stdout == "nothing more to erase since {ada_receipt}"
+  })
+}
+
 test "a file that's replaced during a run is reported, and gets no receipt" with scenarios {
   with_store(() => {
     session = start_command("run db")
@@ -398,7 +421,7 @@ test "a file that's replaced during a run is reported, and gets no receipt" with
 
     expect session.wait_for_exit(1m) == 3 and session.stdout() == "moment 0\n"
     expect session.stderr()
-      == "lethe: \"000002.log\" was changed by something else during this run\n"
+      == "lethe: \"000002.log\" was changed by something else during this run{may_have_begun}"
   })
 }
 
