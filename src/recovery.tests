@@ -8,7 +8,7 @@ import ./main as lethe
 import ./sessions { Author }
 
 // An erasure that's about to be tried, with the store as it is and as it should become.
-type Trial { command: Text, receipt: Text, before: Author, after: Author }
+type Trial { person: Text, command: Text, receipt: Text, before: Author, after: Author }
 
 fn Trial.new(seed: u32, layout: Layout) -> Trial {
   disk.create_store(layout)
@@ -19,7 +19,7 @@ fn Trial.new(seed: u32, layout: Layout) -> Trial {
   var after = before
   receipt = after.predict_erasure(person)
   expect receipt.starts_with("receipt ") and not receipt.starts_with("receipt 1:")
-  Trial { command: "erase db {person}", receipt, before, after }
+  Trial { person, command: "erase db {person}", receipt, before, after }
 }
 
 // A run that fails may get through only some of its lines, but any output means clean files.
@@ -28,6 +28,14 @@ fn Trial.check_answer(self, result: CommandResult, answer: Str) {
     expect answer.starts_with(result.stdout) and result.stdout.ends_with("\n")
     if result.exit_code == 0 { expect result.stdout == answer }
     @after.check_files()
+  }
+}
+
+// A run that reports a failure has to leave the log as it was, or say that it may not have.
+fn Trial.check_failure(self, result: CommandResult, log_before: [Text]) {
+  if result.exit_code == 3 and disk.log_texts().join("") != log_before.join("") {
+    warning = "the erasure of {@person} may have begun, and isn't confirmed, so ask for it again"
+    expect result.stderr.ends_with("; {warning}\n") and result.stdout == ""
   }
 }
 
@@ -43,7 +51,9 @@ fn Trial.check_finished(edit self) {
 fn erase_while_failing(seed: u32, layout: Layout) {
   scenarios.run(lethe.main, autostart: false, () => {
     var trial = Trial.new(seed, layout)
+    log = disk.log_texts()
     first_try = simulate(() => run_command(trial.command))
+    trial.check_failure(first_try, log)
     trial.check_answer(first_try, trial.receipt)
 
     (survey, as_before) = trial.before.survey()
@@ -114,7 +124,10 @@ fn resume_while_failing(seed: u32, layout: Layout, stage: Stage) {
 
     // This run only reads, but it has to finish the erasure first.
     (survey, as_after) = trial.after.survey()
-    trial.check_answer(simulate(() => run_command("run db", input: survey)), as_after)
+    log = disk.log_texts()
+    resumed = simulate(() => run_command("run db", input: survey))
+    trial.check_failure(resumed, log)
+    trial.check_answer(resumed, as_after)
 
     // A power cut can undo an entry that was never synced, and then the erasure hasn't begun.
     is_undone = stage is :logged and count_in_log("erasure_begun") < erasures
