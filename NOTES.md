@@ -3,6 +3,9 @@
 ## Open questions
 SPEC.md is a short brief, so these were decided here.
 
+- **Which exit code has an erasure whose receipt can't be printed?** It stays 141 or 101, as for any lost
+  output, and doesn't become 3, since the store is sound. The script stops there, and says that the
+  erasure may have begun.
 - **Which fields are a person's?** Each field's name begins with its owner, as in
   `ada/application.email`. Shared forms have an owner too, such as `desk`.
 - **Is the person's name erased?** Values are. The names of owners and fields stay, as do the moments
@@ -43,6 +46,7 @@ SPEC.md is a short brief, so these were decided here.
 15. No change to a running script's file erases someone whom the script that the run began with wouldn't
     have erased.
 16. Opening a store never deletes a whole entry.
+17. An erasure that reports a failure either has changed nothing, or says that it may have begun.
 
 ## Other rules
 - A refused line is reported, and the script goes on. A mistake in a line ends the script, and drops its
@@ -62,6 +66,8 @@ SPEC.md is a short brief, so these were decided here.
 - A savepoint's name that's missing, quoted or of several words gets the message for a bad name.
 - Erasing someone of whom nothing is held is refused, since the name may be mistyped. If they were
   erased before, their latest receipt is printed again.
+- Any run that fails while it finishes an earlier erasure says that this may have begun, and names its
+  person. A store that can't be read, or a receipt that can't be repeated, gets just the cause.
 - A receipt's versions include its copies, which are those in other owners' fields. Its log entries are
   the commits that held them. Values that were never committed aren't counted, and nor is a blank that
   a version was written with.

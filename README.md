@@ -54,6 +54,10 @@ The exit code is 1 if anything was refused or left uncommitted, 2 for a mistake 
 the script, and 3 if the store is damaged, in use or can't be written. If the output can't be written,
 the script may stop partway, with 141 for a closed pipe and otherwise 101.
 
+An erasure that fails either has changed nothing, or gives the cause and adds `the erasure of ada may
+have begun, and isn't confirmed, so ask for it again`. It prints no receipt. Once the cause is mended,
+asking again gives one.
+
 ## Letters and rotas
 In demo/rota.txt, a rota is built from two names, and then Ada withdraws:
 
@@ -189,6 +193,8 @@ proofs don't rule out a panic.
   blanked.
 - If an unfinished erasure is found in the log, the store doesn't open until the rest is blanked and
   those files are rewritten. Only then is it confirmed, with the receipt that was logged.
+- If an erasure fails once it has tried to write to the log, its failure is marked as unconfirmed, with
+  the person's name. So is a failure while a later run finishes it. The message is only tested.
 - `erase` gives no receipt until the folder has passed the check below. A repeated receipt is that
   person's own.
 - A new log file or a new receipt goes into the checkpoint after its entry is synced, and before the
@@ -225,7 +231,8 @@ read or wrote it.
 - Commits and erasures meet a simulated kill, power cut and disk failure at each file operation, in
   each of those four layouts. So does an erasure from a store that has had others, and, in one layout,
   the run that finishes an erasure that was killed at any of four stages. Random stores meet a sample
-  of those failures.
+  of those failures. An erasure that reports one has to leave the log alone, or say that it may have begun.
+- The built program erases while its output can't be written.
 - Entries are damaged and torn at random. Log files are copied, edited, removed and put back, during a
   run and between runs. Between runs they're also cut, emptied, and taken from another copy of the
   store.

@@ -6,9 +6,9 @@ import ./engine { Engine }
 import ./field { Name }
 import ./input
 import ./log_files { FileBytes, Problem }
-import ./runner { Outcome }
+import ./runner { LostReceipt, Outcome }
 import ./script
-import ./store { Store }
+import ./store { Store, Unconfirmed }
 
 // Nothing is committed or erased in memory alone.
 claim never uses Engine.commit except [Store.commit]
@@ -30,6 +30,10 @@ Init is cli.Cli
 const exit_refused: u8 = 1
 const exit_bad_script: u8 = 2
 const exit_store_failed: u8 = 3
+
+// These are the runtime's own codes for output that can't be written.
+const exit_output_lost: u8 = 101
+const exit_pipe_closed: u8 = 141
 
 type BadScript { message: Text }
 
@@ -64,6 +68,12 @@ fn perform(command: Command) -> Outcome {
   }
 }
 
+fn report_lost_receipt(lost: LostReceipt) -> u8 {
+  code = if lost.error.reason is :closed { exit_pipe_closed } else { exit_output_lost }
+  unconfirmed = Unconfirmed { person: lost.person, cause: "{lost.error}" }
+  io.report(code, "lethe: {unconfirmed}")
+}
+
 fn main() -> u8 {
   system.private_file_modes()
   command = cli.read<Command>("lethe") catch e { return cli.report(e) }
@@ -72,6 +82,8 @@ fn main() -> u8 {
       BadScript(bad) => io.report(exit_bad_script, "lethe: {system.unquoted_line(bad.message)}")
       Problem(problem) => io.report(exit_store_failed, "lethe: {problem}")
       io.Error(error) => io.report(exit_store_failed, "lethe: {error}")
+      Unconfirmed(unconfirmed) => io.report(exit_store_failed, "lethe: {unconfirmed}")
+      LostReceipt(lost) => report_lost_receipt(lost)
     }
   }
 

@@ -31,9 +31,9 @@ fn Trial.check_answer(self, result: CommandResult, answer: Str) {
   }
 }
 
-// A run that reports a failure has to leave the log as it was, or say that it may not have.
-fn Trial.check_failure(self, result: CommandResult, log_before: [Text]) {
-  if result.exit_code == 3 and disk.log_texts().join("") != log_before.join("") {
+// A run that has changed the log can't report a failure as if nothing had happened.
+fn Trial.check_warning(self, result: CommandResult) {
+  if result.exit_code == 3 {
     warning = "the erasure of {@person} may have begun, and isn't confirmed, so ask for it again"
     expect result.stderr.ends_with("; {warning}\n") and result.stdout == ""
   }
@@ -51,9 +51,9 @@ fn Trial.check_finished(edit self) {
 fn erase_while_failing(seed: u32, layout: Layout) {
   scenarios.run(lethe.main, autostart: false, () => {
     var trial = Trial.new(seed, layout)
-    log = disk.log_texts()
+    log = disk.log_texts().join("")
     first_try = simulate(() => run_command(trial.command))
-    trial.check_failure(first_try, log)
+    if disk.log_texts().join("") != log { trial.check_warning(first_try) }
     trial.check_answer(first_try, trial.receipt)
 
     (survey, as_before) = trial.before.survey()
@@ -89,6 +89,9 @@ type Stage = logged | first_rewrite_begun | first_file_rewritten | last_file_rew
 
 fn count_in_log(text: Str) -> Int { disk.log_texts().join("").count(text) }
 
+// Only a run can raise this. A power cut may lower it, by undoing a killed run's last write.
+fn erasure_progress() -> Int { count_in_log(`"erased"`) + count_in_log("erasure_") }
+
 fn is_unconfirmed() -> Bool {
   count_in_log("erasure_begun") > count_in_log("erasure_confirmed")
 }
@@ -120,13 +123,13 @@ fn resume_while_failing(seed: u32, layout: Layout, stage: Stage) {
   scenarios.run(lethe.main, autostart: false, () => {
     var trial = Trial.new(seed, layout)
     trial.kill_at(stage)
+    progress = erasure_progress()
     erasures = count_in_log("erasure_begun")
 
     // This run only reads, but it has to finish the erasure first.
     (survey, as_after) = trial.after.survey()
-    log = disk.log_texts()
     resumed = simulate(() => run_command("run db", input: survey))
-    trial.check_failure(resumed, log)
+    if erasure_progress() > progress { trial.check_warning(resumed) }
     trial.check_answer(resumed, as_after)
 
     // A power cut can undo an entry that was never synced, and then the erasure hasn't begun.

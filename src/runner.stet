@@ -1,4 +1,6 @@
 // Runs a script's commands on a store, and prints what came of each.
+import io
+import system { Stdout }
 import ./field { Name }
 import ./script { Command, Step }
 import ./store { Store }
@@ -6,6 +8,9 @@ import ./transaction { Refusal }
 import ./views
 
 pub type Outcome = done | refused
+
+// An erasure was carried out, and its receipt couldn't be printed.
+pub data LostReceipt { person: Name, error: io.Error }
 
 // A refusal is printed like any other answer. A failure of the store is passed on.
 pub fn run(edit store: Store, command: Command) -> Outcome {
@@ -37,14 +42,24 @@ fn perform(edit store: Store, command: Command) {
     :show(owner, at) => print_all(views.show(store.engine.history, owner, at))
     :history(field) => print_all(views.versions(store.engine.history, field))
     :trace(lookup) => views.origins(store.engine.history, lookup, line => Console.print(line))
-    :erase(person) => match store.erase(person) {
-      :now(receipt, stopped) => {
-        for session in stopped { Console.print("{session}: stopped by the erasure") }
-        Console.print(receipt.summary())
-      }
-      :already(receipt) => Console.print("nothing more to erase since {receipt.summary()}")
-    }
+    :erase(person) => erase(edit store, person)
     :receipts => print_all(store.receipts.map(receipt => receipt.summary()))
+  }
+}
+
+fn erase(edit store: Store, person: Name) {
+  proved require store.is_in_step()
+
+  // A closed pipe ends the program when earlier answers are flushed, which mustn't be midway.
+  _ = Stdout.flush()
+  match store.erase(person) {
+    :now(receipt, stopped) => {
+      notices = stopped.map(session => "{session}: stopped by the erasure\n")
+      io.write_stdout("{notices.join("")}{receipt.summary()}\n") catch error {
+        fail LostReceipt { person, error }
+      }
+    }
+    :already(receipt) => Console.print("nothing more to erase since {receipt.summary()}")
   }
 }
 

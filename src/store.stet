@@ -3,6 +3,7 @@
 // An erasure logs its receipt, rewrites each file that holds the values, and logs its confirmation.
 // If it's cut short in between, the next `open` finishes it, and the receipt still has the whole
 // count.
+import system
 import ./engine { Engine }
 import ./entry { Commit, Entry }
 import ./field { Name }
@@ -24,6 +25,16 @@ pub unique type Store {
 pub spec fn Store.is_in_step(self) -> Bool { @commit_files.size == @engine.history.now() }
 
 pub type Erased = now(Receipt, stopped: List<Name>) | already(Receipt)
+
+// The failure of an erasure that may already be in the log, and have blanked values.
+pub data Unconfirmed { person: Name, cause: LogLine }
+
+pub Unconfirmed is Shown {
+  fn text(self) -> LogLine {
+    erasure: LogLine = "the erasure of {system.unquoted_line(@person)}"
+    "{@cause}; {erasure} may have begun, and isn't confirmed, so ask for it again"
+  }
+}
 
 // What the log's entries add up to.
 type Replay {
@@ -82,21 +93,35 @@ fn recover(take replay: Replay, take log: FoundLog) -> Store {
     was.unconfirmed is some(begun) and is_clean(written, was.history, begun.person)
   }
 
+  // Once it may have written anything, a failure says whose erasure is still unconfirmed.
+  claim if fails and FoundLog.open called and was.unconfirmed is some(begun) {
+    fails Unconfirmed(told) and told.person == begun.person
+  }
+
   replay.refuse_rollback(log.checkpoint())
   left_to_blank = replay.blank_the_rest()
   if not replay.markers_match_receipts() or replay.has_erased_value() { fail Problem.miscounted }
 
   Replay { history, commit_files, receipts, unconfirmed, .. } = take replay
-  var store = Store { engine: Engine.new(history), receipts, commit_files, log: log.open() }
+  opened = log.open() catch cause {
+    receipt = unconfirmed else fail cause
+    fail Unconfirmed { person: receipt.person, cause: "{cause}" }
+  }
+
+  var store = Store { engine: Engine.new(history), receipts, commit_files, log: opened }
   if unconfirmed is some(receipt) {
     moments = moments_of(store.engine.history, left_to_blank)
     files = files_of(store.commit_files, moments)
     prove covers(files, was.history, was.commit_files, receipt.person)
-    store.finish_erasure(receipt, files)
+    store.finish_erasure(receipt, files) catch cause {
+      fail Unconfirmed { person: receipt.person, cause: "{cause}" }
+    }
+
     Log.line("finished erasure {receipt.number}, which had been cut short")
+  } else {
+    store.log.note_receipts(store.receipts)
   }
 
-  store.log.note_receipts(store.receipts)
   store
 }
 
@@ -254,6 +279,11 @@ pub fn Store.erase(edit self, person: Name) -> Erased {
     repeated.person == person and @receipts.has(repeated)
   }
 
+  // If it fails, it either has tried to write nothing or says that it may have begun.
+  claim if fails and (LogFiles.append called or LogFiles.rewrite called) {
+    fails Unconfirmed(told) and told.person == person
+  }
+
   erasure = @engine.erase(person)
   if erasure.blanked.is_empty() and erasure.stopped.is_empty() {
     earlier = @receipts.last_where(each => each.person == person) else fail Refusal.nothing_held
@@ -274,8 +304,14 @@ pub fn Store.erase(edit self, person: Name) -> Erased {
     transactions: erasure.stopped.size,
   }
 
-  _ = @log.append(:erasure_begun(receipt))
-  @finish_erasure(receipt, files)
+  // Even an append that fails may leave its entry in the log, for the next run to carry out.
+  {
+    _ = @log.append(:erasure_begun(receipt))
+    @finish_erasure(receipt, files)
+  } catch cause {
+    fail Unconfirmed { person, cause: "{cause}" }
+  }
+
   :now(receipt, erasure.stopped)
 }
 
