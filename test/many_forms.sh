@@ -20,3 +20,22 @@ awk 'BEGIN {
 "$PROGRAM" init db
 run load > /dev/null
 run forms | cmp - expected
+
+# So would any other line about one owner, even straight after a commit that gives them a new field.
+awk 'BEGIN {
+  for (p = 0; p < 20000; p++) {
+    owner = "c" p "-referee"
+    field = owner "/name"
+    now = 20001 + p
+    print "s: begin\ns: copy c" p "/field.0 to " field "\ns: commit" > "reads"
+    print "show " owner "\nshow " owner " at " now - 1 > "reads"
+    print "get " field "\nhistory " field "\ntrace " field "\nshow nobody" > "reads"
+
+    value = " = \"v" p "\""
+    print "s: committed moment " now > "expected"
+    print "moment " now "\n  " field value "\nmoment " now - 1 > "expected"
+    print field value "\n" field " at " now value "\n" field " at " now value > "expected"
+    print "  copied from c" p "/field.0 at " p + 1 "\nmoment " now > "expected"
+  }
+}'
+run reads | cmp - expected
