@@ -35,7 +35,7 @@ counting from 1. A line that begins with `#` is a comment.
 | `SESSION: savepoint NAME` | Marks the transaction's place |
 | `SESSION: rollback to NAME` | Takes back every `set`, `copy`, `compose` and `delete` since that mark |
 | `[SESSION:] get FIELD [at N]` | Prints a value, `[deleted]`, `[erased]` or `[unset]` |
-| `show [OWNER] [at N]` | Prints a snapshot |
+| `show [OWNER] [at N]` | Prints a snapshot. For one owner, its time doesn't grow with other owners' fields |
 | `history FIELD` | Prints every version of a field |
 | `trace FIELD [at N]` | Follows a value back through its copies, and what it was built from |
 | `erase PERSON` | Erases, and prints the receipt, which is the confirmation |
@@ -109,7 +109,7 @@ prints it. A composed value is saved part by part, so search for one part at a t
 can't open a store that holds one.
 
 An erasure rewrites only the files that it has to. A run holds the whole history in memory: a million
-versions take about 320 MB, or 750 MB in a single commit, and about a second to open and erase from.
+versions take about 350 MB, or 760 MB in a single commit, and about a second to open and erase from.
 
 An erasure doesn't reach backups, hard links to log files, scripts, printed output, a value that
 someone typed again by hand, or disk blocks that the file system has freed. Names of owners and fields
@@ -246,4 +246,6 @@ read or wrote it.
 - Random stores have two people erased in both orders.
 - The built program erases from a hundred values of the largest size, and traces one 20,000 levels deep.
 - It rolls back through half a million savepoints, and no file holds what was taken back.
+- It prints 20,000 forms within a limit on processor time, and reads one owner after each of 20,000
+  commits.
 - A real erasure from a million versions is killed twice.

@@ -34,6 +34,7 @@ pub type History {
   pub readonly versions: List<Version> = [],
   commit_ends: List<Size> = [],  // How many versions there were after each commit.
   ids_by_field: Map<Field, List<VersionId>> = Map(),  // Each list is oldest first.
+  first_ids_by_owner: Map<Name, List<VersionId>> = Map(),  // The first version of each field.
 }
   claim every id in 0..@versions.size { follows_sources(@versions, id) }
   claim every field, ids in @ids_by_field {
@@ -142,7 +143,10 @@ pub fn History.append(edit self, take commit: List<Version>) {
       is_rising(ids) and every earlier in ids { earlier < id }
     }
 
-    @ids_by_field.get_or_insert(@versions[id].field, []).push(id)
+    field = @versions[id].field
+    edit field_ids = @ids_by_field.get_or_insert(field, [])
+    if field_ids.is_empty() { @first_ids_by_owner.get_or_insert(field.owner, []).push(id) }
+    field_ids.push(id)
   }
 
   @commit_ends.push(@versions.size)
@@ -167,6 +171,12 @@ pub fn History.committed_at(self, moment: Size) -> [Version] {
 // Returns every field that has ever been written, in order of owner and then name.
 pub fn History.fields(self) -> List<Field> {
   @ids_by_field.keys().sorted_by(field => (field.owner[..], field.name[..]))
+}
+
+// Returns just one owner's, in order of name.
+pub fn History.fields_of(self, owner: Name) -> List<Field> {
+  ids: [VersionId] = @first_ids_by_owner.get(owner) else []
+  ids.map(id => @versions[id].field).sorted_by(field => field.name[..])
 }
 
 // Returns all of a field's versions, oldest first.

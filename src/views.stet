@@ -16,8 +16,8 @@ pub fn get(history: History, lookup: Lookup) -> Text {
 pub fn show(history: History, owner: Name?, at: Size?) -> List<Text> {
   moment = moment_to_read(history, at)
   var lines: List<Text> = ["moment {moment}"]
-  for field in history.fields() {
-    if owner is some(name) and field.owner != name { continue }
+  fields = if owner is some(name) { history.fields_of(name) } else { history.fields() }
+  for field in fields {
     if history.read(field, moment) is some(content) and content is not :deleted {
       lines.push("  {field_line(field, content)}")
     }
