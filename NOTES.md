@@ -18,10 +18,6 @@ SPEC.md is a short brief, so these were decided here.
   erasure.
 - **Can a transaction outlive its run?** No. One run has the store at a time, and its script
   interleaves any number of sessions. So an erasure knows of every open transaction.
-- **Does a rollback take back a read?** No. The session has seen the value, so rule 2 still holds, even
-  for a `copy` or a `compose` that was taken back.
-- **Does an erasure stop a transaction whose only write to that person was taken back?** Yes. The
-  savepoint ticket doesn't lift rule 2, and a clerk who takes back a slip is likely to type it again.
 
 ## Rules that must always hold
 1. Once an erasure is confirmed, no file of the store and no past moment holds a part that was in the
@@ -38,7 +34,8 @@ SPEC.md is a short brief, so these were decided here.
    that it erased.
 10. Erasing two people, one straight after the other, leaves every field reading the same in either
     order.
-11. Nothing that's written in the files tells how long a blanked part was.
+11. Nothing that's written in the files tells how long a blanked part was. That doesn't cover an original
+    that stays in another owner's field.
 12. After a rollback, the transaction's writes are exactly those that it had at the savepoint, each still
     tracked to its sources.
 13. A write that's taken back never reaches a file or a moment, and causes no conflict.
@@ -63,6 +60,8 @@ SPEC.md is a short brief, so these were decided here.
 - An erasure, and a commit that wrote nothing, make no new moment.
 - A stopped session is refused until it commits or aborts, even for `savepoint` and `rollback to`.
   Reading a marker doesn't get it stopped, and deleting one of the person's fields does.
+- `show` belongs to no session, so it isn't a read. A transaction that an erasure didn't stop can still
+  write to that person afterwards.
 - A savepoint's name that's missing, quoted or of several words gets the message for a bad name.
 - Erasing someone of whom nothing is held is refused, since the name may be mistyped. If they were
   erased before, their latest receipt is printed again.

@@ -96,7 +96,8 @@ sees the moment at which it began. A write that's taken back makes no version an
 
 A savepoint is named as a session is, and ends with its transaction. Marking a name again drops its
 earlier mark. A rollback keeps its own savepoint and drops those that were marked after it. One to a
-name that isn't marked is refused, and changes nothing.
+name that isn't marked is refused, and changes nothing. The script goes on, so **a `commit` after a
+refused rollback still commits the slip.**
 
 A rollback hides nothing from an erasure. Ann has read Bob's name, so erasing Bob before she commits
 stops her transaction. So it would if she had written to one of his fields and taken that back. A

@@ -1,5 +1,8 @@
 # Reviews
 
+Both bugs below have been mended, and so have the faults in questions 3, 7 and 9, though a damaged end
+is still dropped. The owner has settled the other questions: what was seen stands.
+
 ## 2027-01-08, at 0daf894 (savepoints)
 One bug, of speed. No wrong answer, lost commit or panic was seen, beyond the known gaps below.
 
