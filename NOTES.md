@@ -88,5 +88,5 @@ SPEC.md is a short brief, so these were decided here.
 - A log file is known to have held an entry if the checkpoint counts it, or a later file exists.
 - An erasure whose receipt was printed counts as lost if either of its two entries is gone. The message
   names the first such receipt and its person, and any damage too.
-- A file's name has quotes in a message, as in `"000003.log" is missing`.
+- A file's name has quotes in a refusal, as in `"000003.log" is missing`.
 - Half of a surrogate pair in a value, such as `"\ud800"`, is stored as U+FFFD.

@@ -54,9 +54,8 @@ The exit code is 1 if anything was refused or left uncommitted, 2 for a mistake 
 the script, and 3 if the store is damaged, in use or can't be written. If the output can't be written,
 the script may stop partway, with 141 for a closed pipe and otherwise 101.
 
-An erasure that fails either has changed nothing, or gives the cause and adds `the erasure of ada may
-have begun, and isn't confirmed, so ask for it again`. It prints no receipt. Once the cause is mended,
-asking again gives one.
+An erasure that reports a failure prints no receipt. Either it has changed nothing, or its message gives
+the cause and adds `the erasure of ada may have begun, and isn't confirmed, so ask for it again`.
 
 ## Letters and rotas
 In demo/rota.txt, a rota is built from two names, and then Ada withdraws:
@@ -134,10 +133,10 @@ from the first release gets its checkpoint when it's first opened, and that rele
 that has one.
 
 If the log's last entry has the right checksum and lacks only its newline, it's kept, and the newline is
-put back. An end that's cut short anywhere else, or has zeros in it, looks like a crash. So it's dropped,
-with no copy kept and no change to the exit code, and a message gives the file, the bytes dropped and the
-moment that's left. **Zeros can cover many confirmed commits,** and the store can't tell how many. It's
-refused only if the loss is in the list above.
+put back. A last line that's cut short anywhere else, or has zeros in it, looks like a crash. So it's
+dropped, with no copy kept and no change to the exit code, and a message gives the file, the bytes dropped
+and the moment that's left. **Zeros can cover many confirmed commits,** and nothing tells how many. The
+store is refused only if the loss is in the list above.
 
 **Two things can still go unnoticed:**
 - Commits that are cut from the end of the last file, after its first entry and the latest receipt. A
@@ -232,7 +231,8 @@ read or wrote it.
 - Commits and erasures meet a simulated kill, power cut and disk failure at each file operation, in
   each of those four layouts. So does an erasure from a store that has had others, and, in one layout,
   the run that finishes an erasure that was killed at any of four stages. Random stores meet a sample
-  of those failures. An erasure that reports one has to leave the log alone, or say that it may have begun.
+  of those failures. An erasure that reports one has to leave the log alone, or say that it may have
+  begun.
 - The built program erases while its output can't be written.
 - Entries are damaged and torn at random. Log files are copied, edited, removed and put back, during a
   run and between runs. Between runs they're also cut, emptied, and taken from another copy of the
