@@ -175,3 +175,12 @@ test "a file that a crash left empty takes the next commit" with scenarios {
     expect run("show\n{add_cy}") == CommandResult { stdout: "{with_ada}s: committed moment 2\n" }
   })
 }
+
+test "a last entry with its checksum in capitals is damage, and isn't dropped" with scenarios {
+  log = "{ada_entry}\n{bob_entry.replace("1cedf86b", "1CEDF86B")}{each("", "\0\0")}"
+  with_log(:one_file, counted: 1, [log], () => {
+    expect run("show")
+      == CommandResult { exit_code: 3, stderr: "lethe: \"000001.log\" is damaged at line 2\n" }
+    expect disk.log_texts() == [log]
+  })
+}

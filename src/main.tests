@@ -334,6 +334,17 @@ test "a killed erasure is finished before the next read" with scenarios {
   })
 }
 
+test "a killed erasure's receipt still counts the transaction that it stopped" with scenarios {
+  with_store(() => {
+    settings = disk.settings_text()
+    expect run("ben: begin\nben: get desk/badge.email\nerase ada\nben: abort").exit_code == 0
+    write_file(disk.settings_path, settings)
+    remove_file("db/000006.log")
+
+    expect run("receipts").stdout == ada_receipt.replace("0 transactions", "1 transaction")
+  })
+}
+
 test "an earlier file that's put back after an erasure is never read out" with scenarios {
   with_store(() => {
     name = "db/00000{each(1, 2, 4)}.log"
@@ -404,6 +415,19 @@ test "an erasure that fails over a stray file says that it may have begun" with 
 
     remove_file("db/.DS_Store")
     expect run_command("erase db ada").stdout == "nothing more to erase since {ada_receipt}"
+  })
+}
+
+test "a refusal for an emptied file tells of an erasure that's unconfirmed" with scenarios {
+  with_store(() => {
+    // The run was killed once the checkpoint had the confirmation's file, but not yet the receipt.
+    settings = disk.settings_text().replace(`"files":4`, `"files":6`)
+    expect run_command("erase db ada").exit_code == 0
+    write_file(disk.settings_path, settings)
+    write_file("db/000006.log", "")
+
+    cause = `lethe: "000006.log" has held an entry, and no longer has a whole one`
+    expect run("show") == CommandResult { exit_code: 3, stderr: cause + may_have_begun }
   })
 }
 
