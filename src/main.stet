@@ -5,7 +5,8 @@ import system
 import ./engine { Engine }
 import ./field { Name }
 import ./input
-import ./log_files { FileBytes, Problem }
+import ./log_files { FileBytes }
+import ./problem { Problem }
 import ./runner { LostReceipt, Outcome }
 import ./script
 import ./store { Store, Unconfirmed }

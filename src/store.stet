@@ -4,12 +4,14 @@
 // If it's cut short in between, the next `open` finishes it, and the receipt still has the whole
 // count.
 import system
+import ./checkpoint { Checkpoint }
 import ./engine { Engine }
 import ./entry { Commit, Entry }
 import ./field { Name }
 import ./history { History, VersionId, is_blanked, must_blank, must_erase, original_is_kept }
-import ./log_files { Checkpoint, FoundLog, LogFiles, OutOfPlace, Problem }
+import ./log_files { FoundLog, LogFiles, OutOfPlace }
 import ./markers { PastErasure }
+import ./problem { Problem }
 import ./receipt { Receipt }
 import ./transaction { Refusal }
 
