@@ -6,7 +6,7 @@ import file_trees
 import io
 import json { Json }
 import ./checkpoint { Checkpoint, Extent }
-import ./entry { Entry }
+import ./entry { Ending, Entry, Leeway }
 import ./file_names { file_name, file_number }
 import ./problem { Problem }
 import ./receipt { Receipt }
@@ -110,7 +110,7 @@ pub fn LogFiles.rewrite(edit self, file: Int, revise: fn(Entry) -> Entry) {
   }
 
   path = file_path(@folder, file)
-  entries = decode_file(file, @read_unchanged(file), may_be_torn: false).entries
+  entries = decode_file(file, @read_unchanged(file), Leeway {}).entries
   var lines = ""
   for found in entries { lines += entry.encode(revise(found)) }
 
@@ -154,13 +154,8 @@ fn count_files(folder: Path) -> Int {
   files.size
 }
 
-fn decode_file(file: Int, bytes: [u8], may_be_torn: Bool) -> entry.Contents {
-  contents = entry.decode(bytes) catch bad { fail Problem.damaged(file, bad.number) }
-  if contents.whole_size < bytes.size and not may_be_torn {
-    fail Problem.damaged(file, contents.entries.size + 1)
-  }
-
-  contents
+fn decode_file(file: Int, bytes: [u8], leeway: Leeway) -> entry.Contents {
+  entry.decode(bytes, leeway) catch bad { fail Problem.damaged(file, bad.number) }
 }
 
 fn file_path(folder: Path, file: Int) -> Path { "{folder}/{file_name(file)}" }

@@ -41,8 +41,7 @@ pub fn read_log(folder: Path, replay: fn(Int, Entry) fails OutOfPlace) -> FoundL
   var files_to_save = Map<Int, List<u8>>(), torn_size = 0, emptied = List<Int>()
   for file in 1..=file_count {
     var bytes = io.read(file_path(folder, file))
-    is_mended = file == last_used and entry.restore_newline(edit bytes)
-    whole_size = replay_file(file, bytes, may_be_torn: file == file_count, found => {
+    ending = replay_file(file, bytes, leeway_of(file, file_count, last_used), found => {
       extent.add(file, found)
       replay(file, found)
     }) catch :damaged(_, line) {
@@ -51,11 +50,11 @@ pub fn read_log(folder: Path, replay: fn(Int, Entry) fails OutOfPlace) -> FoundL
       fail Problem.damaged(file, line)
     }
 
-    if whole_size == 0 and file <= last_used { emptied.push(file) }
-    torn_size = bytes.size - whole_size
-    bytes.truncate(whole_size)
+    ending.mend(edit bytes)
+    if bytes.is_empty() and file <= last_used { emptied.push(file) }
+    torn_size = ending.torn_size
     checksums.push(checksum(bytes))
-    if is_mended or file == file_count { files_to_save[file] = bytes }
+    if ending.lacks_newline or file == file_count { files_to_save[file] = bytes }
   }
 
   if file_count == 0 { checksums.push(checksum("")) }
@@ -65,23 +64,26 @@ pub fn read_log(folder: Path, replay: fn(Int, Entry) fails OutOfPlace) -> FoundL
 // Returns the last file that has held an entry, or 0. A crash may have left one more, just begun.
 fn last_used_file(folder: Path, file_count: Int, checkpoint: Checkpoint) -> Int {
   if file_count <= checkpoint.files { return file_count }
-  has_entry = entry.whole_entry_size(io.read(file_path(folder, file_count))) is not none
+  has_entry = entry.line_by_checksum(io.read(file_path(folder, file_count))) is not none
   if has_entry { file_count } else { file_count - 1 }
 }
 
-// Returns the file's size, without any torn end.
+fn leeway_of(file: Int, file_count: Int, last_used: Int) -> Leeway {
+  Leeway { may_lack_newline: file == last_used, may_be_torn: file == file_count }
+}
+
 fn replay_file(
   file: Int,
   bytes: [u8],
-  may_be_torn: Bool,
+  leeway: Leeway,
   replay: fn(Entry) fails OutOfPlace,
-) -> Size {
-  contents = decode_file(file, bytes, may_be_torn)
+) -> Ending {
+  contents = decode_file(file, bytes, leeway)
   for index, each_entry in contents.entries {
     replay(each_entry) catch _ { fail Problem.damaged(file, index + 1) }
   }
 
-  contents.whole_size
+  contents.ending
 }
 
 // Searches a log that can't be replayed, and returns the first receipt that has lost an entry.
@@ -99,10 +101,10 @@ fn find_lost_erasure(
   }
 
   for file in 1..=file_count {
-    var bytes = io.read(file_path(folder, file))
-    if file == last_used { _ = entry.restore_newline(edit bytes) }
-    (whole_lines, some(_)) = bytes.cut_last('\n') else continue
-    for line in whole_lines.split('\n') { _ = unseen.swap_remove(line) }
+    bytes = io.read(file_path(folder, file))
+    for line in entry.lines(bytes, leeway_of(file, file_count, last_used)) {
+      _ = unseen.swap_remove(line.text)
+    }
   }
 
   unseen.values().min_by(receipt => receipt.number)
