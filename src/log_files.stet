@@ -6,7 +6,7 @@ import file_trees
 import io
 import json { Json }
 import ./checkpoint { Checkpoint, Extent }
-import ./entry { Ending, Entry, Leeway }
+import ./entry { BadLine, Contents, Entry, Leeway }
 import ./file_names { file_name, file_number }
 import ./problem { Problem }
 import ./receipt { Receipt }
@@ -110,9 +110,12 @@ pub fn LogFiles.rewrite(edit self, file: Int, revise: fn(Entry) -> Entry) {
   }
 
   path = file_path(@folder, file)
-  entries = decode_file(file, @read_unchanged(file), Leeway {}).entries
+  contents = entry.decode(@read_unchanged(file), Leeway {}) catch BadLine(bad) {
+    fail Problem.damaged(file, bad.number)
+  }
+
   var lines = ""
-  for found in entries { lines += entry.encode(revise(found)) }
+  for found in contents.entries { lines += entry.encode(revise(found)) }
 
   io.save(path, lines)
   @checksums[file - 1] = checksum(lines)
@@ -152,10 +155,6 @@ fn count_files(folder: Path) -> Int {
   }
 
   files.size
-}
-
-fn decode_file(file: Int, bytes: [u8], leeway: Leeway) -> entry.Contents {
-  entry.decode(bytes, leeway) catch bad { fail Problem.damaged(file, bad.number) }
 }
 
 fn file_path(folder: Path, file: Int) -> Path { "{folder}/{file_name(file)}" }

@@ -5,13 +5,14 @@ part of log_files
 pub unique type FoundLog {
   folder: Path,
   settings: Settings,
-  checksums: List<u32>,  // Each file's, without any torn end.
-  extent: Extent,
-  files_to_save: Map<Int, List<u8>>,  // The last file, and any that has had a newline put back.
-  torn_size: Int,
-  emptied: List<Int>,  // The files that have held an entry, and now have no whole one.
+  checksums: List<u32> = [],  // Each file's, once it's mended.
+  extent: Extent = Extent {},
+  to_save: List<MendedFile> = [],  // The last file, and any that has had a newline put back.
+  emptied: Int? = none,  // The first file that has held an entry, and now has no whole one.
   lock: io.Lock,
 }
+
+data MendedFile { number: Int, bytes: List<u8>, dropped_size: Size }
 
 pub fn FoundLog.checkpoint(self) -> read Checkpoint { @settings.checkpoint }
 
@@ -20,108 +21,109 @@ pub data OutOfPlace {}
 
 // Passes each entry to `replay`, oldest first, with the number of its file.
 pub fn read_log(folder: Path, replay: fn(Int, Entry) fails OutOfPlace) -> FoundLog {
-  // Only a store gets locked. The run that has the lock may move the checkpoint while this one
-  // waits.
+  var log = lock_store(folder)
+  remove_half_written_files(folder)
+  listing = list_files(folder, log.checkpoint())
+  for file in 1..=listing.count {
+    log.read_file(listing, file, replay) catch BadLine(bad) {
+      lost = log.find_lost_erasure(listing) else fail Problem.damaged(file, bad.number)
+      fail Problem.damaged_and_lost(file, bad.number, lost)
+    }
+  }
+
+  log
+}
+
+// Only a store gets locked. Its settings are then read again, since the run that had the lock may
+// have moved the checkpoint.
+fn lock_store(folder: Path) -> FoundLog {
   _ = read_settings(folder)
   lock = lock_folder(folder)
-  settings = read_settings(folder)
+  FoundLog { folder, settings: read_settings(folder), lock }
+}
 
-  // A killed run may have left values in a half-written copy of a file, where no erasure would
-  // look.
+// A killed run may have left values in a half-written copy of a file, where no erasure would look.
+fn remove_half_written_files(folder: Path) {
   _ = file_changes.remove_temps(folder)
   io.sync(folder)
+}
 
-  for file in 1..=settings.checkpoint.files {
+data Listing {
+  count: Int,
+  last_used: Int,  // The last file that has held an entry, or 0. A crash may have begun one more.
+}
+
+fn list_files(folder: Path, checkpoint: Checkpoint) -> Listing {
+  for file in 1..=checkpoint.files {
     if not io.exists(file_path(folder, file)) { fail Problem.missing(file) }
   }
 
-  file_count = count_files(folder)
-  last_used = last_used_file(folder, file_count, settings.checkpoint)
-  var checksums = List<u32>(), extent = Extent {}
-  var files_to_save = Map<Int, List<u8>>(), torn_size = 0, emptied = List<Int>()
-  for file in 1..=file_count {
-    var bytes = io.read(file_path(folder, file))
-    ending = replay_file(file, bytes, leeway_of(file, file_count, last_used), found => {
-      extent.add(file, found)
-      replay(file, found)
-    }) catch :damaged(_, line) {
-      lost = find_lost_erasure(folder, file_count, last_used, settings.checkpoint.receipts)
-      if lost is some(receipt) { fail Problem.damaged_and_lost(file, line, receipt) }
-      fail Problem.damaged(file, line)
-    }
-
-    ending.mend(edit bytes)
-    if bytes.is_empty() and file <= last_used { emptied.push(file) }
-    torn_size = ending.torn_size
-    checksums.push(checksum(bytes))
-    if ending.lacks_newline or file == file_count { files_to_save[file] = bytes }
-  }
-
-  if file_count == 0 { checksums.push(checksum("")) }
-  FoundLog { folder, settings, checksums, extent, files_to_save, torn_size, emptied, lock }
+  count = count_files(folder)
+  is_last_used = count <= checkpoint.files
+    or entry.line_by_checksum(io.read(file_path(folder, count))) is not none
+  Listing { count, last_used: if is_last_used { count } else { count - 1 } }
 }
 
-// Returns the last file that has held an entry, or 0. A crash may have left one more, just begun.
-fn last_used_file(folder: Path, file_count: Int, checkpoint: Checkpoint) -> Int {
-  if file_count <= checkpoint.files { return file_count }
-  has_entry = entry.line_by_checksum(io.read(file_path(folder, file_count))) is not none
-  if has_entry { file_count } else { file_count - 1 }
+// Only the log's last entry can do without its newline, and only its last file can be torn.
+fn Listing.leeway(self, file: Int) -> Leeway {
+  Leeway { may_lack_newline: file == @last_used, may_be_torn: file == @count }
 }
 
-fn leeway_of(file: Int, file_count: Int, last_used: Int) -> Leeway {
-  Leeway { may_lack_newline: file == last_used, may_be_torn: file == file_count }
-}
-
-fn replay_file(
+fn FoundLog.read_file(
+  edit self,
+  listing: Listing,
   file: Int,
-  bytes: [u8],
-  leeway: Leeway,
-  replay: fn(Entry) fails OutOfPlace,
-) -> Ending {
-  contents = decode_file(file, bytes, leeway)
-  for index, each_entry in contents.entries {
-    replay(each_entry) catch _ { fail Problem.damaged(file, index + 1) }
+  replay: fn(Int, Entry) fails OutOfPlace,
+) {
+  var bytes = io.read(file_path(@folder, file))
+  Contents { entries, ending } = entry.decode(bytes, listing.leeway(file))
+  for index, found in entries {
+    @extent.add(file, found)
+    replay(file, found) catch _ { fail BadLine { number: index + 1 } }
   }
 
-  contents.ending
+  if entries.is_empty() and file <= listing.last_used and @emptied is none { @emptied = file }
+
+  ending.mend(edit bytes)
+  @checksums.push(checksum(bytes))
+  if ending.lacks_newline or file == listing.count {
+    @to_save.push(MendedFile { number: file, bytes, dropped_size: ending.torn_size })
+  }
 }
 
 // Searches a log that can't be replayed, and returns the first receipt that has lost an entry.
-fn find_lost_erasure(
-  folder: Path,
-  file_count: Int,
-  last_used: Int,
-  receipts: [Receipt],
-) -> Receipt? {
+fn FoundLog.find_lost_erasure(self, listing: Listing) -> Receipt? {
   var unseen = Map<List<u8>, Receipt>()
-  for receipt in receipts {
+  for receipt in @checkpoint().receipts {
     for logged in [Entry.erasure_begun(receipt), Entry.erasure_confirmed(receipt.number)] {
       unseen[entry.encode(logged).trim_end().bytes] = receipt
     }
   }
 
-  for file in 1..=file_count {
-    bytes = io.read(file_path(folder, file))
-    for line in entry.lines(bytes, leeway_of(file, file_count, last_used)) {
-      _ = unseen.swap_remove(line.text)
-    }
+  for file in 1..=listing.count {
+    bytes = io.read(file_path(@folder, file))
+    for line in entry.lines(bytes, listing.leeway(file)) { _ = unseen.swap_remove(line.text) }
   }
 
   unseen.values().min_by(receipt => receipt.number)
 }
 
+// Refuses a log with an emptied file.
 // Saves a new copy of the last file without its torn end, which may hold values too. A cut and a
 // sync wouldn't do: an entry whose sync once failed reads back whole, and no later sync saves it.
 pub fn FoundLog.open(take self) -> LogFiles {
-  FoundLog { folder, settings, checksums, extent, files_to_save, torn_size, emptied, lock } =
-    take self
-
   // This is the last reason to refuse a log, since the others can say more of what was lost.
-  if emptied.first() is some(file) { fail Problem.emptied(file) }
+  if @emptied is some(file) { fail Problem.emptied(file) }
 
-  for file, bytes in files_to_save { io.save(file_path(folder, file), bytes) }
-  if torn_size > 0 { report_dropped(checksums.size, torn_size, extent.moment) }
+  for file in @to_save {
+    io.save(file_path(@folder, file.number), file.bytes)
+    if file.dropped_size > 0 {
+      report_dropped(file.number, file.dropped_size, @extent.moment)
+    }
+  }
 
+  if @checksums.is_empty() { @checksums.push(checksum("")) }  // A new store gets its first file.
+  FoundLog { folder, settings, checksums, extent, lock, .. } = take self
   tail = io.open_appender(file_path(folder, checksums.size))
   var log = LogFiles { folder, settings, checksums, extent, tail, lock }
   log.note_files()
