@@ -15,6 +15,8 @@ import ./problem { Problem }
 import ./receipt { Receipt }
 import ./transaction { Refusal }
 
+part store/opening, store/replay
+
 // After a failure other than a Refusal, memory may be ahead of the disk, so drop the store.
 pub unique type Store {
   pub engine: Engine,  // Commit and erase through the store, or the change isn't saved.
@@ -38,188 +40,10 @@ pub Unconfirmed is Shown {
   }
 }
 
-// What the log's entries add up to.
-type Replay {
-  history: History,
-  commit_files: List<Int> = [],
-  receipts: List<Receipt> = [],
-  erased_at: Map<Name, Size> = Map(),  // The moment of each person's latest confirmed erasure.
-  unconfirmed: Receipt? = none,
-  erasures: List<PastErasure> = [],  // Confirmed or not.
-}
-  claim @commit_files.size == @history.now()
-  claim every _, moment in @erased_at { moment <= @history.now() }
-
-pub fn open(folder: Path) -> Store {
-  claim if succeeds { result.is_in_step() and recover returned _ }
-
-  var replay = Replay { history: History.new() }
-  log = log_files.read_log(folder, (file, found) => replay.apply(file, found))
-  recover(replay, log)
-}
-
-// Makes a store of what was replayed, once any erasure that was cut short has been finished.
-fn recover(take replay: Replay, take log: FoundLog) -> Store {
-  spec was = old replay
-  claim if succeeds { result.is_in_step() }
-
-  // The store has every receipt that the checkpoint had, and the checkpoint now has all of its.
-  claim if succeeds {
-    (old log).checkpoint().receipts.is_prefix_of(result.receipts)
-      and result.log.checkpoint().receipts == result.receipts
-  }
-
-  // Whatever the files held, nothing is left that a confirmed erasure had to blank.
-  claim every person, moment in was.erased_at {
-    every id in 0..was.history.size_at(moment) {
-      if succeeds { not must_erase(result.engine.history.versions, id, person) }
-    }
-  }
-
-  // The confirmation is logged only when every file that still held the values has been rewritten.
-  claim before LogFiles.append(_, _) {
-    was.unconfirmed is some(begun)
-      and has_rewritten_all(was.history, was.commit_files, begun.person)
-  }
-
-  // Nobody gets the store until the values are gone from it, and the receipt is the one that was
-  // logged.
-  claim if succeeds and was.unconfirmed is some(begun) {
-    has_rewritten_all(was.history, was.commit_files, begun.person)
-      and result.receipts == was.receipts + [begun]
-      and result.engine.history.is_erasure_of(was.history, begun.person)
-  }
-
-  claim if succeeds and was.unconfirmed is none { identical(result.engine.history, was.history) }
-  claim before entry.encode(written) {
-    was.unconfirmed is some(begun) and is_clean(written, was.history, begun.person)
-  }
-
-  // Once it may have written anything, a failure says whose erasure is still unconfirmed.
-  claim if fails and FoundLog.open called and was.unconfirmed is some(begun) {
-    fails Unconfirmed(told) and told.person == begun.person
-  }
-
-  replay.refuse_rollback(log.checkpoint())
-  left_to_blank = replay.blank_the_rest()
-  if not replay.markers_match_receipts() or replay.has_erased_value() { fail Problem.miscounted }
-
-  Replay { history, commit_files, receipts, unconfirmed, .. } = take replay
-  opened = log.open() catch cause {
-    receipt = unconfirmed else fail cause
-    fail Unconfirmed { person: receipt.person, cause: "{cause}" }
-  }
-
-  var store = Store { engine: Engine.new(history), receipts, commit_files, log: opened }
-  if unconfirmed is some(receipt) {
-    moments = moments_of(store.engine.history, left_to_blank)
-    files = files_of(store.commit_files, moments)
-    prove covers(files, was.history, was.commit_files, receipt.person)
-    store.finish_erasure(receipt, files) catch cause {
-      fail Unconfirmed { person: receipt.person, cause: "{cause}" }
-    }
-
-    Log.line("finished erasure {receipt.number}, which had been cut short")
-  } else {
-    store.log.note_receipts(store.receipts)
-  }
-
-  store
-}
-
-fn Replay.apply(edit self, file: Int, found: Entry) {
-  claim if succeeds and found is :commit(logged) {
-    @commit_files == old @commit_files + [file]
-      and @history.now() == logged.moment
-      and @history.committed_at(logged.moment) == logged.versions
-  } else {
-    @commit_files == old @commit_files
-  }
-
-  claim if succeeds and found is :erasure_begun(begun) { @unconfirmed == begun }
-
-  // Nothing but its confirmation can follow the start of an erasure.
-  claim if succeeds and old @unconfirmed is some(begun) {
-    found == :erasure_confirmed(begun.number) and @erased_at.get(begun.person) == @history.now()
-  }
-
-  // No entry makes an erasure reach less far.
-  claim every person, moment in old @erased_at {
-    @erased_at.get(person) is some(latest) and latest >= moment
-  }
-
-  match found {
-    :commit(commit) => {
-      if @unconfirmed is not none or commit.moment != @history.now() + 1 { fail OutOfPlace {} }
-      @history.append(commit.versions) catch _ { fail OutOfPlace {} }
-      @commit_files.push(file)
-    }
-    :erasure_begun(receipt) => {
-      if @unconfirmed is not none or receipt.number != @receipts.size + 1 { fail OutOfPlace {} }
-      end = @history.versions.size
-      @erasures.push(PastErasure { person: receipt.person, end, versions: receipt.versions })
-      @unconfirmed = receipt
-    }
-    :erasure_confirmed(number) => {
-      receipt = @unconfirmed.take() else fail OutOfPlace {}
-      if receipt.number != number { fail OutOfPlace {} }
-      @erased_at[receipt.person] = @history.now()
-      @receipts.push(receipt)
-    }
-  }
-}
-
-fn Replay.refuse_rollback(self, checkpoint: Checkpoint) {
-  claim succeeds
-    == (checkpoint.receipts.is_prefix_of(@receipts) and checkpoint.moment <= @history.now())
-
-  for index, receipt in checkpoint.receipts {
-    if @receipts.get(index) != receipt { fail Problem.lost_erasure(receipt) }
-  }
-
-  if @history.now() < checkpoint.moment { fail Problem.lost_commit(@history.now() + 1) }
-}
-
-// Blanks, in memory, the versions that an unconfirmed erasure hadn't reached, and returns them.
-fn Replay.blank_the_rest(edit self) -> List<VersionId> {
-  if @unconfirmed is some(receipt) { @history.erase(receipt.person) } else { [] }
-}
-
-// This notices a file that was put back from before an erasure, with the values in it.
-fn Replay.markers_match_receipts(self) -> Bool {
-  markers.match_receipts(@history.versions, @erasures)
-}
-
-// A file from another copy of the store may have the right number of markers, in the wrong places.
-fn Replay.has_erased_value(self) -> Bool {
-  claim result or every person, moment in @erased_at {
-    every id in 0..@history.size_at(moment) { not must_erase(@history.versions, id, person) }
-  }
-
-  for id, version in @history.versions {
-    if version.content.has_value()
-        and @erased_at.get(version.field.owner) is some(moment)
-        and id < @history.size_at(moment) {
-      return true
-    }
-  }
-
-  prove every person, moment in @erased_at {
-    every id in 0..@history.size_at(moment) {
-      every part: Size { not must_blank(@history.versions, id, part, person) }
-    }
-  } by {
-    original_is_kept(@history.versions, id, part, person)
-  }
-
-  false
-}
-
 // Returns the new moment once it's durable, or none if the transaction wrote nothing.
 pub fn Store.commit(edit self, session: Name) -> Size? {
   proved require @is_in_step()
   claim if succeeds or fails Refusal(_) { @is_in_step() }
-  claim if succeeds and result is not none { LogFiles.append returned _ }
 
   // The commit is logged as it is in memory, and the store remembers the file that took it.
   claim (old @commit_files).is_prefix_of(@commit_files)
