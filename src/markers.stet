@@ -4,17 +4,20 @@
 // written with its blanks. So each marker is put down to the first erasure that reached its part.
 import ./field { Name }
 import ./history { Link, Version, VersionId }
+import ./receipt { Receipt }
 
-// `end` is how many versions there were at the time, and `versions` is the receipt's count.
-pub data PastErasure { person: Name, end: Size, versions: Size }
+// A receipt and its place in the log. Its erasure reached the versions before `end`.
+pub data LoggedReceipt { receipt: Receipt, end: VersionId }
 
 // `cause` is the position of the erasure that left it.
 data Marker { at: Link, cause: Size }
 
-pub fn match_receipts(versions: [Version], erasures: [PastErasure]) -> Bool {
+pub fn match_receipts(versions: [Version], erasures: [LoggedReceipt]) -> Bool {
   unreached = erasures.size  // This comes after every real cause.
   var by_person = Map<Name, List<Size>>()
-  for position, erasure in erasures { by_person.get_or_insert(erasure.person, []).push(position) }
+  for position, erasure in erasures {
+    by_person.get_or_insert(erasure.receipt.person, []).push(position)
+  }
 
   var markers = List<Marker>()
   var blanked = List.filled(erasures.size, List<VersionId>())
@@ -34,7 +37,7 @@ pub fn match_receipts(versions: [Version], erasures: [PastErasure]) -> Bool {
     }
   }
 
-  blanked.map(ids => ids.size) == erasures.map(erasure => erasure.versions)
+  blanked.map(ids => ids.size) == erasures.map(erasure => erasure.receipt.versions)
 }
 
 // Takes markers in the history's order. Returns none if that part has no marker.

@@ -10,7 +10,7 @@ import ./entry { Commit, Entry }
 import ./field { Name }
 import ./history { History, VersionId, is_blanked, must_blank, must_erase, original_is_kept }
 import ./log_files { FoundLog, LogFiles, OutOfPlace }
-import ./markers { PastErasure }
+import ./markers { LoggedReceipt }
 import ./problem { Problem }
 import ./receipt { Receipt }
 import ./transaction { Refusal }

@@ -21,9 +21,11 @@ fn recover(take replay: Replay, take log: FoundLog) -> Store {
   }
 
   // Whatever the files held, nothing is left that a confirmed erasure had to blank.
-  claim every person, moment in was.erased_at {
-    every id in 0..was.history.size_at(moment) {
-      if succeeds { not must_erase(result.engine.history.versions, id, person) }
+  claim every erasure in was.confirmed {
+    every id in 0..erasure.end {
+      if succeeds {
+        not must_erase(result.engine.history.versions, id, erasure.receipt.person)
+      }
     }
   }
 
@@ -37,7 +39,7 @@ fn recover(take replay: Replay, take log: FoundLog) -> Store {
   // logged.
   claim if succeeds and was.unconfirmed is some(begun) {
     has_rewritten_all(was.history, was.commit_files, begun.person)
-      and result.receipts == was.receipts + [begun]
+      and result.receipts == was.receipts() + [begun]
       and result.engine.history.is_erasure_of(was.history, begun.person)
   }
 
@@ -55,7 +57,8 @@ fn recover(take replay: Replay, take log: FoundLog) -> Store {
   left_to_blank = replay.blank_the_rest()
   if not replay.markers_match_receipts() or replay.has_erased_value() { fail Problem.miscounted }
 
-  Replay { history, commit_files, receipts, unconfirmed, .. } = take replay
+  receipts = replay.receipts()
+  Replay { history, commit_files, unconfirmed, .. } = take replay
   opened = log.open() catch cause {
     receipt = unconfirmed else fail cause
     fail Unconfirmed { person: receipt.person, cause: "{cause}" }
@@ -80,10 +83,10 @@ fn recover(take replay: Replay, take log: FoundLog) -> Store {
 
 fn Replay.refuse_rollback(self, checkpoint: Checkpoint) {
   claim succeeds
-    == (checkpoint.receipts.is_prefix_of(@receipts) and checkpoint.moment <= @history.now())
+    == (checkpoint.receipts.is_prefix_of(@receipts()) and checkpoint.moment <= @history.now())
 
   for index, receipt in checkpoint.receipts {
-    if @receipts.get(index) != receipt { fail Problem.lost_erasure(receipt) }
+    if @confirmed.get(index)?.receipt != receipt { fail Problem.lost_erasure(receipt) }
   }
 
   if @history.now() < checkpoint.moment { fail Problem.lost_commit(@history.now() + 1) }
