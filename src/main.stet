@@ -7,9 +7,10 @@ import ./field { Name }
 import ./input
 import ./log_files { FileBytes }
 import ./problem { Problem }
-import ./runner { LostReceipt, Outcome }
+import ./runner { Outcome }
 import ./script
-import ./store { Store, Unconfirmed }
+import ./store { Store }
+import ./unconfirmed { Cause, Unconfirmed }
 
 // Nothing is committed or erased in memory alone.
 claim never uses Engine.commit except [Store.commit]
@@ -69,10 +70,11 @@ fn perform(command: Command) -> Outcome {
   }
 }
 
-fn report_lost_receipt(lost: LostReceipt) -> u8 {
-  code = if lost.error.reason is :closed { exit_pipe_closed } else { exit_output_lost }
-  unconfirmed = Unconfirmed { person: lost.person, cause: "{lost.error}" }
-  io.report(code, "lethe: {unconfirmed}")
+fn exit_code_of(cause: Cause) -> u8 {
+  match cause {
+    :store(_) => exit_store_failed
+    :output(error) => if error.reason is :closed { exit_pipe_closed } else { exit_output_lost }
+  }
 }
 
 fn main() -> u8 {
@@ -83,8 +85,7 @@ fn main() -> u8 {
       BadScript(bad) => io.report(exit_bad_script, "lethe: {system.unquoted_line(bad.message)}")
       Problem(problem) => io.report(exit_store_failed, "lethe: {problem}")
       io.Error(error) => io.report(exit_store_failed, "lethe: {error}")
-      Unconfirmed(unconfirmed) => io.report(exit_store_failed, "lethe: {unconfirmed}")
-      LostReceipt(lost) => report_lost_receipt(lost)
+      Unconfirmed(unconfirmed) => io.report(exit_code_of(unconfirmed.cause), "lethe: {unconfirmed}")
     }
   }
 

@@ -5,12 +5,10 @@ import ./field { Name }
 import ./script { Command, Step }
 import ./store { Store }
 import ./transaction { Refusal }
+import ./unconfirmed { Unconfirmed }
 import ./views
 
 pub type Outcome = done | refused
-
-// An erasure was carried out, and its receipt couldn't be printed.
-pub data LostReceipt { person: Name, error: io.Error }
 
 // A refusal is printed like any other answer. A failure of the store is passed on.
 pub fn run(edit store: Store, command: Command) -> Outcome {
@@ -56,7 +54,7 @@ fn erase(edit store: Store, person: Name) {
     :now(receipt, stopped) => {
       notices = stopped.map(session => "{session}: stopped by the erasure\n")
       io.write_stdout("{notices.join("")}{receipt.summary()}\n") catch error {
-        fail LostReceipt { person, error }
+        fail Unconfirmed { person, cause: :output(error) }
       }
     }
     :already(receipt) => Console.print("nothing more to erase since {receipt.summary()}")

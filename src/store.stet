@@ -3,7 +3,6 @@
 // An erasure logs its receipt, rewrites each file that holds the values, and logs its confirmation.
 // If it's cut short in between, the next `open` finishes it, and the receipt still has the whole
 // count.
-import system
 import ./checkpoint { Checkpoint }
 import ./engine { Engine }
 import ./entry { Commit, Entry }
@@ -14,6 +13,7 @@ import ./markers { LoggedReceipt }
 import ./problem { Problem }
 import ./receipt { Receipt }
 import ./transaction { Refusal }
+import ./unconfirmed { Unconfirmed, fail_while_erasing }
 
 part store/opening, store/replay
 
@@ -29,16 +29,6 @@ pub unique type Store {
 pub spec fn Store.is_in_step(self) -> Bool { @commit_files.size == @engine.history.now() }
 
 pub type Erased = now(Receipt, stopped: List<Name>) | already(Receipt)
-
-// The failure of an erasure that may already be in the log, and have blanked values.
-pub data Unconfirmed { person: Name, cause: LogLine }
-
-pub Unconfirmed is Shown {
-  fn text(self) -> LogLine {
-    erasure: LogLine = "the erasure of {system.unquoted_line(@person)}"
-    "{@cause}; {erasure} may have begun, and isn't confirmed, so ask for it again"
-  }
-}
 
 // Returns the new moment once it's durable, or none if the transaction wrote nothing.
 pub fn Store.commit(edit self, session: Name) -> Size? {
@@ -135,7 +125,7 @@ pub fn Store.erase(edit self, person: Name) -> Erased {
     _ = @log.append(:erasure_begun(receipt))
     @finish_erasure(receipt, files)
   } catch cause {
-    fail Unconfirmed { person, cause: "{cause}" }
+    fail_while_erasing(person, cause)
   }
 
   :now(receipt, erasure.stopped)

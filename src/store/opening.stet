@@ -59,20 +59,14 @@ fn recover(take replay: Replay, take log: FoundLog) -> Store {
 
   receipts = replay.receipts()
   Replay { history, commit_files, unconfirmed, .. } = take replay
-  opened = log.open() catch cause {
-    receipt = unconfirmed else fail cause
-    fail Unconfirmed { person: receipt.person, cause: "{cause}" }
-  }
+  opened = log.open() catch cause { fail_while_erasing(unconfirmed?.person, cause) }
 
   var store = Store { engine: Engine.new(history), receipts, commit_files, log: opened }
   if unconfirmed is some(receipt) {
     moments = moments_of(store.engine.history, left_to_blank)
     files = files_of(store.commit_files, moments)
     prove covers(files, was.history, was.commit_files, receipt.person)
-    store.finish_erasure(receipt, files) catch cause {
-      fail Unconfirmed { person: receipt.person, cause: "{cause}" }
-    }
-
+    store.finish_erasure(receipt, files) catch cause { fail_while_erasing(receipt.person, cause) }
     Log.line("finished erasure {receipt.number}, which had been cut short")
   } else {
     store.log.note_receipts(store.receipts)
