@@ -17,7 +17,9 @@ fn fill() {
 
 fn replayed() -> List<(Int, Entry)> {
   var seen = List<(Int, Entry)>()
-  _ = read_log("db", (file, found) => seen.push((file, found))).open()
+  log = read_log("db", (file, found) => seen.push((file, found)))
+  if log.flaw is some(flaw) { fail flaw }
+  _ = log.open()
   seen
 }
 
@@ -52,13 +54,13 @@ test "an entry whose sync failed, and that wasn't taken back, is durable once it
 test "a torn end in an earlier file is damage" {
   fill()
   _ = Fs.files["db/000002.log"].pop()
-  expect replayed() fails Problem.damaged(2, 2)
+  expect replayed() fails Flaw.damaged(2, 2, none)
 }
 
 test "a missing file is noticed" {
   fill()
   io.remove("db/000002.log")
-  expect replayed() fails Problem.missing(2)
+  expect replayed() fails Flaw.missing(2)
 }
 
 test "a file that isn't the store's is refused" {

@@ -3,7 +3,6 @@
 // An erasure logs its receipt, rewrites each file that holds the values, and logs its confirmation.
 // If it's cut short in between, the next `open` finishes it, and the receipt still has the whole
 // count.
-import ./checkpoint { Checkpoint }
 import ./engine { Engine }
 import ./entry { Commit, Entry }
 import ./field { Name }

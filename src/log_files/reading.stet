@@ -8,29 +8,29 @@ pub unique type FoundLog {
   checksums: List<u32> = [],  // Each file's, once it's mended.
   extent: Extent = Extent {},
   to_save: List<MendedFile> = [],  // The last file, and any that has had a newline put back.
-  emptied: Int? = none,  // The first file that has held an entry, and now has no whole one.
+  pub readonly flaw: Flaw? = none,
   lock: io.Lock,
 }
 
 data MendedFile { number: Int, bytes: List<u8>, dropped_size: Size }
+
+// The reading stops at a file that's missing or damaged, and that's then the flaw.
+pub type Flaw =
+  | missing(file: Int)
+  | damaged(file: Int, line: Int, lost_erasure: Receipt?)
+  | emptied(file: Int)  // The first that has held an entry, and now has no whole one.
 
 pub fn FoundLog.checkpoint(self) -> read Checkpoint { @settings.checkpoint }
 
 // An entry that doesn't follow from the ones before it.
 pub data OutOfPlace {}
 
-// Passes each entry to `replay`, oldest first, with the number of its file.
+// Passes each entry to `replay`, oldest first, with the number of its file. A flaw in the log is
+// only noted, for the store to refuse.
 pub fn read_log(folder: Path, replay: fn(Int, Entry) fails OutOfPlace) -> FoundLog {
   var log = lock_store(folder)
   remove_half_written_files(folder)
-  listing = list_files(folder, log.checkpoint())
-  for file in 1..=listing.count {
-    log.read_file(listing, file, replay) catch BadLine(bad) {
-      lost = log.find_lost_erasure(listing) else fail Problem.damaged(file, bad.number)
-      fail Problem.damaged_and_lost(file, bad.number, lost)
-    }
-  }
-
+  log.read_files(replay) catch Flaw(flaw) { log.flaw = flaw }
   log
 }
 
@@ -46,6 +46,18 @@ fn lock_store(folder: Path) -> FoundLog {
 fn remove_half_written_files(folder: Path) {
   _ = file_changes.remove_temps(folder)
   io.sync(folder)
+}
+
+fn FoundLog.read_files(edit self, replay: fn(Int, Entry) fails OutOfPlace) {
+  listing = list_files(@folder, @checkpoint()) catch Problem.missing(file) {
+    fail Flaw.missing(file)
+  }
+
+  for file in 1..=listing.count {
+    @read_file(listing, file, replay) catch BadLine(bad) {
+      fail Flaw.damaged(file, bad.number, @find_lost_erasure(listing))
+    }
+  }
 }
 
 data Listing {
@@ -82,7 +94,7 @@ fn FoundLog.read_file(
     replay(file, found) catch _ { fail BadLine { number: index + 1 } }
   }
 
-  if entries.is_empty() and file <= listing.last_used and @emptied is none { @emptied = file }
+  if entries.is_empty() and file <= listing.last_used and @flaw is none { @flaw = :emptied(file) }
 
   ending.mend(edit bytes)
   @checksums.push(checksum(bytes))
@@ -108,12 +120,10 @@ fn FoundLog.find_lost_erasure(self, listing: Listing) -> Receipt? {
   unseen.values().min_by(receipt => receipt.number)
 }
 
-// Refuses a log with an emptied file.
 // Saves a new copy of the last file without its torn end, which may hold values too. A cut and a
 // sync wouldn't do: an entry whose sync once failed reads back whole, and no later sync saves it.
 pub fn FoundLog.open(take self) -> LogFiles {
-  // This is the last reason to refuse a log, since the others can say more of what was lost.
-  if @emptied is some(file) { fail Problem.emptied(file) }
+  proved require @flaw is none
 
   for file in @to_save {
     io.save(file_path(@folder, file.number), file.bytes)

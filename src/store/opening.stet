@@ -53,9 +53,9 @@ fn recover(take replay: Replay, take log: FoundLog) -> Store {
     fails Unconfirmed(told) and told.person == begun.person
   }
 
-  replay.refuse_rollback(log.checkpoint())
+  // The markers can match an unconfirmed receipt only once its erasure is done in memory.
   left_to_blank = replay.blank_the_rest()
-  if not replay.markers_match_receipts() or replay.has_erased_value() { fail Problem.miscounted }
+  refuse_unsound_log(log, replay)
 
   receipts = replay.receipts()
   Replay { history, commit_files, unconfirmed, .. } = take replay
@@ -75,13 +75,32 @@ fn recover(take replay: Replay, take log: FoundLog) -> Store {
   store
 }
 
-fn Replay.refuse_rollback(self, checkpoint: Checkpoint) {
-  claim succeeds
-    == (checkpoint.receipts.is_prefix_of(@receipts()) and checkpoint.moment <= @history.now())
+// Every reason to refuse a log that's damaged or has gone back in time. The first that applies
+// gives the message. A folder that isn't a store, is in use or has a stray file is refused earlier.
+fn refuse_unsound_log(log: FoundLog, replay: Replay) {
+  spec reaches_checkpoint = log.checkpoint().receipts.is_prefix_of(replay.receipts())
+    and log.checkpoint().moment <= replay.history.now()
+  claim if succeeds { log.flaw is none and reaches_checkpoint }
+  claim if fails Problem.lost_erasure(_) or fails Problem.lost_commit(_) { not reaches_checkpoint }
 
-  for index, receipt in checkpoint.receipts {
-    if @confirmed.get(index)?.receipt != receipt { fail Problem.lost_erasure(receipt) }
+  // These two come first, since they leave the replay unfinished.
+  if log.flaw is some(:missing(file)) { fail Problem.missing(file) }
+  if log.flaw is some(:damaged(file, line, lost_erasure)) {
+    receipt = lost_erasure else fail Problem.damaged(file, line)
+    fail Problem.damaged_and_lost(file, line, receipt)
   }
 
-  if @history.now() < checkpoint.moment { fail Problem.lost_commit(@history.now() + 1) }
+  for index, receipt in log.checkpoint().receipts {
+    if replay.confirmed.get(index)?.receipt != receipt { fail Problem.lost_erasure(receipt) }
+  }
+
+  now = replay.history.now()
+  if now < log.checkpoint().moment { fail Problem.lost_commit(now + 1) }
+  if not replay.markers_match_receipts() or replay.has_erased_value() { fail Problem.miscounted }
+
+  // This comes last, since the others can say more of what was lost. With the rest of the log
+  // sound, it's all that holds up an unconfirmed erasure.
+  if log.flaw is some(:emptied(file)) {
+    fail_while_erasing(replay.unconfirmed?.person, Problem.emptied(file))
+  }
 }
