@@ -2,8 +2,9 @@
 import ./content { Content }
 import ./field { Field, Name }
 import ./history { History, Version, VersionId, comes_from, must_blank, must_erase }
+import ./refusal { Refusal }
 import ./template { Piece }
-import ./transaction { Place, Refusal, Transaction, Write }
+import ./transaction { Place, Transaction, Write }
 
 // A stopped transaction's writes are gone. Its session is refused until it commits or aborts, so
 // that the rest of its steps can't run as if nothing had happened.

@@ -2,9 +2,9 @@
 import io
 import system { Stdout }
 import ./field { Name }
+import ./refusal { Refusal }
 import ./script { Command, Step }
 import ./store { Store }
-import ./transaction { Refusal }
 import ./unconfirmed { Unconfirmed }
 import ./views
 

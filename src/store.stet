@@ -11,7 +11,7 @@ import ./log_files { FoundLog, LogFiles, OutOfPlace }
 import ./markers { LoggedReceipt }
 import ./problem { Problem }
 import ./receipt { Receipt }
-import ./transaction { Refusal }
+import ./refusal { Refusal }
 import ./unconfirmed { Unconfirmed, fail_while_erasing }
 
 part store/opening, store/replay

@@ -2,7 +2,7 @@
 import ./content { Content }
 import ./field { Field, Lookup, Name }
 import ./history { History, Version, VersionId }
-import ./transaction { Refusal }
+import ./refusal { Refusal }
 
 pub fn field_line(field: Field, content: Content?) -> Text {
   "{field} = {content?.printed() else "[unset]"}"
