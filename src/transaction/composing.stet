@@ -32,7 +32,10 @@ pub fn Transaction.compose(edit self, history: History, take field: Field, templ
   }
 
   sources = @locate_references(history, template)
-  fillings = @fill(history, template)
+  fillings = @fill(history, template, sources)
+
+  // With no reference there's nothing to track, so the text is saved just as `set` saves it, which
+  // releases from before `compose` can read. It has still had to pass the limits.
   if template is [:text(text)] { return @set(field, text) }
 
   // Nothing counts as a read until the line can't be refused.
@@ -41,29 +44,35 @@ pub fn Transaction.compose(edit self, history: History, take field: Field, templ
   @write(Write { field, content, links: fillings.map(filling => filling.link) })
 }
 
-fn Transaction.locate_references(self, history: History, template: [Piece]) -> List<Place> {
+// Returns each piece's source, or none for a text. All are found before any is filled in, since a
+// bad reference is refused ahead of the size.
+fn Transaction.locate_references(self, history: History, template: [Piece]) -> List<Place?> {
   claim if template.find_where(piece => @piece_refusal(history, piece) is not none)
       is some(leftmost) {
     fails Refusal(given) and given == @piece_refusal(history, template[leftmost])
   } else {
-    succeeds
+    succeeds and result == template.map(piece => @source_of(history, piece))
   }
 
   claim every place: Place {
     if succeeds { result.has(place) == @refers_to(history, template, place) }
   }
 
-  var places = List<Place>()
+  var sources = List<Place?>()
   for piece in template {
-    if piece is :reference(from) { places.push(@locate_value(history, from.field, from.at)) }
+    match piece {
+      :text(_) => sources.push(none)
+      :reference(from) => sources.push(@locate_value(history, from.field, from.at))
+    }
   }
 
-  places
+  sources
 }
 
 // It gives up as soon as it's over a limit, since a short template can name a great deal of text.
-fn Transaction.fill(self, history: History, template: [Piece]) -> List<Filling> {
+fn Transaction.fill(self, history: History, template: [Piece], sources: [Place?]) -> List<Filling> {
   proved require every piece in template { @piece_refusal(history, piece) is none }
+  proved require sources == template.map(piece => @source_of(history, piece))
 
   claim if is_too_large(@fillings(history, template)) {
     fails Refusal.too_large
@@ -83,7 +92,7 @@ fn Transaction.fill(self, history: History, template: [Piece]) -> List<Filling> 
     invariant fillings == @fillings(history, template[..done]) and not is_too_large(fillings)
     invariant bytes == fillings.sum(filling => filling.part.byte_count())
 
-    added = @fill_piece(history, piece)
+    added = @fill_piece(history, piece, sources[done])
     bytes += added.sum(filling => filling.part.byte_count())
     fillings.append(added)
     prove @fillings(history, template) == fillings + @fillings(history, template[done + 1..])
@@ -93,23 +102,21 @@ fn Transaction.fill(self, history: History, template: [Piece]) -> List<Filling> 
   fillings
 }
 
-fn Transaction.fill_piece(self, history: History, piece: Piece) -> List<Filling> {
-  proved require @piece_refusal(history, piece) is none
+fn Transaction.fill_piece(self, history: History, piece: Piece, source: Place?) -> List<Filling> {
+  proved require @piece_refusal(history, piece) is none and source == @source_of(history, piece)
 
-  claim succeeds and result == @piece_fillings(history, piece)
-  claim if succeeds {
-    every filling in result {
-      @is_true_to_source(history, filling)
-        and if filling.link is some(link) {
-          piece is :reference(from) and @place_of(history, from) == link.place
-        }
-    }
+  claim result == @piece_fillings(history, piece)
+  claim every filling in result {
+    @is_true_to_source(history, filling)
+      and if filling.link is some(link) {
+        piece is :reference(from) and @place_of(history, from) == link.place
+      }
   }
 
   match piece {
     :text(text) => [Filling { part: :kept(text) }]
-    :reference(from) => {
-      place = @locate_value(history, from.field, from.at)
+    :reference(_) => {
+      place = source else panic("every reference has been located")
       content = @peek(history, place)
       List.filled_by(content.part_count(), part => {
         Filling { part: content.part_at(part), link: PartPlace { place, part } }
@@ -118,7 +125,7 @@ fn Transaction.fill_piece(self, history: History, piece: Piece) -> List<Filling>
   }
 }
 
-fn Transaction.note_reads(edit self, history: History, places: [Place]) {
+fn Transaction.note_reads(edit self, history: History, places: [Place?]) {
   claim @writes == old @writes
   claim every id: VersionId {
     @values_read.has(id)
@@ -126,7 +133,9 @@ fn Transaction.note_reads(edit self, history: History, places: [Place]) {
         or (places.has(:committed(id)) and history.versions.get(id)?.content.has_value() == true))
   }
 
-  for place in places { @note_read(history, place) }
+  for place in places {
+    if place is some(found) { @note_read(history, found) }
+  }
 }
 
 // The leftmost reference that can't be copied comes first, and then the size.
@@ -173,6 +182,10 @@ pub spec fn Write.is_made_of(self, fillings: [Filling]) -> Bool {
   @source is none
     and @content.row() == fillings.map(filling => filling.part)
     and every part, filling in fillings { @link_of(part) == filling.link }
+}
+
+spec fn Transaction.source_of(self, history: History, piece: Piece) -> Place? {
+  if piece is :reference(from) { @place_of(history, from) } else { none }
 }
 
 // Whether one of a template's references is to this place.
