@@ -8,7 +8,9 @@ pub fn Part.byte_count(self) -> Size {
   if self is :kept(text) { text.size } else { 0 }
 }
 
-// `value` and `erased` are rows of one part, as `set` writes. A deletion has no parts.
+// `value` and `erased` are rows of one part, as `set` writes. `parts` can hold such a row too, but
+// the saved format needs both: it had the short one first, and earlier releases read no other. The
+// methods below treat them alike. A deletion has no parts.
 pub type Content = value(Text) | deleted | erased | parts(List<Part>)
 
 pub spec fn Content.row(self) -> [Part] {

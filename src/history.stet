@@ -11,6 +11,8 @@ pub type VersionId = Size
 // One part of one version.
 pub data Link { version: VersionId, part: Size }
 
+// A part's origin has two shapes, and `link_of` reads both. The log has saved a copy's `source`
+// since before there were `links`, and a trace tells "copied from" and "built from" apart by them.
 pub data Version {
   field: Field,
   content: Content,

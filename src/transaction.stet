@@ -15,7 +15,8 @@ pub type Place = committed(VersionId) | pending(Size)
 // One part of the value at a place.
 pub data PartPlace { place: Place, part: Size }
 
-// A version to be, whose sources may not have their ids yet.
+// A version to be, whose sources may not have their ids yet. Version says why there are both
+// `source` and `links`.
 pub data Write {
   field: Field,
   content: Content,
