@@ -10,9 +10,9 @@ import ./transaction { Place, Transaction, Write }
 // that the rest of its steps can't run as if nothing had happened.
 type Session = open(Transaction) | stopped
 
-// What an erasure did: the versions that it blanked, oldest first, and the sessions that it
-// stopped.
-pub data Erasure { blanked: List<VersionId>, stopped: List<Name> }
+// What an erasure did in memory: the versions that it blanked, oldest first, and the sessions that
+// it stopped.
+pub data ErasureEffects { blanked: List<VersionId>, stopped: List<Name> }
 
 pub type Engine { pub readonly history: History, sessions: Map<Name, Session> = Map() }
   // No transaction that's still open has read a value that is now all blank.
@@ -394,7 +394,7 @@ pub fn Engine.abort(edit self, session: Name) {
 }
 
 // Erases the person from the history, and stops each transaction that could write them back.
-pub fn Engine.erase(edit self, person: Name) -> Erasure {
+pub fn Engine.erase(edit self, person: Name) -> ErasureEffects {
   claim @history.is_erasure_of(old @history, person)
 
   // It stops those that read an erased value or wrote to the person's fields, and no others.
@@ -423,7 +423,7 @@ pub fn Engine.erase(edit self, person: Name) -> Erasure {
     }
   }
 
-  Erasure { blanked, stopped: stopped.sorted() }
+  ErasureEffects { blanked, stopped: stopped.sorted() }
 }
 
 // Returns the sessions that have begun a transaction and not ended it, in order of name.

@@ -97,7 +97,7 @@ test "an erasure stops a transaction that has touched the person, and no other" 
   if each(false, true) { engine.roll_back_to("ann", "start") }
 
   engine.copy_value("ben", named("bob/email"), none, named("desk/spare"))
-  expect engine.erase("ada") == Erasure { blanked: [0, 2, 3], stopped: ["ann"] }
+  expect engine.erase("ada") == ErasureEffects { blanked: [0, 2, 3], stopped: ["ann"] }
 
   expect engine.get("ann", named("bob/email")) fails Refusal.stopped
   expect engine.mark_savepoint("ann", "late") fails Refusal.stopped

@@ -56,8 +56,8 @@ pub spec fn is_rising(numbers: [Size]) -> Bool {
   }
 }
 
-// A version that claims to be a copy, and isn't one.
-pub type FalseCopy {}
+// A version has a copied or filled-in part that doesn't come after its source, or holds other text.
+pub type SourceMismatch {}
 
 // A version comes after its sources, and no linked part holds any text but its source's. So none
 // outlives an erased original.
@@ -136,7 +136,7 @@ pub fn History.append(edit self, take commit: List<Version>) {
   for id in first_id..@versions.size {
     if not agrees_with_sources(@versions[..id], @versions[id]) {
       @versions.truncate(first_id)
-      fail FalseCopy {}
+      fail SourceMismatch {}
     }
   }
 
@@ -323,7 +323,7 @@ pub fn History.erase(edit self, person: Name) -> List<VersionId> {
 
     invariant blanked.size == range_list(0, id).count(done => must_erase(was, done, person))
 
-    proof due_parts_are_theirs(@versions[..id], was, person)
+    proof parts_to_blank_are_theirs(@versions[..id], was, person)
     if erase_parts(edit @versions[id], @versions[..id], person) { blanked.push(id) }
   }
 
@@ -337,26 +337,27 @@ pub fn History.erase(edit self, person: Name) -> List<VersionId> {
 // Returns whether it blanked anything.
 fn erase_parts(edit version: Version, earlier: [Version], person: Str) -> Bool {
   spec was = old version
-  claim result == any part in 0..was.content.part_count() { is_due(was, part, earlier, person) }
+  claim result
+    == any part in 0..was.content.part_count() { is_part_to_blank(was, part, earlier, person) }
   claim version == Version { ..was, content: version.content } and (result or version == was)
   claim version.content.part_count() == was.content.part_count()
   claim every part in 0..was.content.part_count() {
     version.content.text_of(part)
-      == if is_due(was, part, earlier, person) { none } else { was.content.text_of(part) }
+      == if is_part_to_blank(was, part, earlier, person) { none } else { was.content.text_of(part) }
   }
 
   var is_changed = false
   for part in 0..version.content.part_count() {
     invariant every each in 0..was.content.part_count() {
       version.content.text_of(each)
-        == if each < part and is_due(was, each, earlier, person) {
+        == if each < part and is_part_to_blank(was, each, earlier, person) {
           none
         } else {
           was.content.text_of(each)
         }
     }
 
-    if is_due(version, part, earlier, person) {
+    if is_part_to_blank(version, part, earlier, person) {
       version.content.blank(part)
       is_changed = true
     }
@@ -367,19 +368,20 @@ fn erase_parts(edit version: Version, earlier: [Version], person: Str) -> Bool {
 
 // The person has been erased from the earlier versions, so a part that came through their fields
 // has just lost its original.
-fn is_due(version: Version, part: Size, earlier: [Version], person: Str) -> Bool {
+fn is_part_to_blank(version: Version, part: Size, earlier: [Version], person: Str) -> Bool {
   has_lost_original = version.link_of(part) is some(link)
     and earlier.get(link.version) is some(original)
     and not original.content.is_kept(link.part)
   version.content.is_kept(part) and (has_lost_original or version.field.owner == person)
 }
 
-proof fn due_parts_are_theirs(earlier: [Version], was: [Version], person: Str) {
+proof fn parts_to_blank_are_theirs(earlier: [Version], was: [Version], person: Str) {
   require follows_sources(was, earlier.size)
   require every id, version in earlier { is_blanked_version(version, was, id, person) }
 
   claim every part: Size {
-    is_due(was[earlier.size], part, earlier, person) == must_blank(was, earlier.size, part, person)
+    is_part_to_blank(was[earlier.size], part, earlier, person)
+      == must_blank(was, earlier.size, part, person)
   }
 }
 

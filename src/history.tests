@@ -20,13 +20,16 @@ test "a copy has to follow its source, and match it" {
   var history = History.new()
   history.append([typed("ada/email", "a"), copied("desk/mail", "a", 0)])
 
-  expect history.append([copied("desk/mail", "b", 0)]) fails FalseCopy {}
-  expect history.append([copied("desk/mail", "a", 2)]) fails FalseCopy {}
+  expect history.append([copied("desk/mail", "b", 0)]) fails SourceMismatch {}
+  expect history.append([copied("desk/mail", "a", 2)]) fails SourceMismatch {}
 }
 
 test "a commit with a false copy adds nothing" {
   var history = History.new()
-  expect history.append([typed("ada/email", "a"), copied("desk/mail", "b", 0)]) fails FalseCopy {}
+  expect history.append([
+    typed("ada/email", "a"),
+    copied("desk/mail", "b", 0),
+  ]) fails SourceMismatch {}
   history.append([typed("bob/email", "b")])
 
   expect history.versions == [typed("bob/email", "b")]
@@ -65,7 +68,7 @@ test "erasing a copy leaves its original" {
 test "an erased value can't come back as a copy" {
   var history = chain_of_copies()
   _ = history.erase("ada")
-  expect history.append([copied("desk/mail", "a", 0)]) fails FalseCopy {}
+  expect history.append([copied("desk/mail", "a", 0)]) fails SourceMismatch {}
 }
 
 // The rota is copied to the hall's board, and from there into a note of Cy's.
@@ -97,6 +100,6 @@ test "a part has to follow its source, and match it" {
   var history = rota()
   _ = history.erase("ada")
   false_link = each(link(0), link(1), link(2, 0), link(2, 3), link(5))
-  expect history.append([composed("desk/note", ["Ada"], [false_link])]) fails FalseCopy {}
+  expect history.append([composed("desk/note", ["Ada"], [false_link])]) fails SourceMismatch {}
   history.append([composed("desk/note", [none, "Bob"], [link(2, 0), link(2, 2)])])
 }

@@ -51,13 +51,13 @@ fn erase(edit store: Store, person: Name) {
   // A closed pipe ends the program when earlier answers are flushed, which mustn't be midway.
   _ = Stdout.flush()
   match store.erase(person) {
-    :now(receipt, stopped) => {
+    :issued(receipt, stopped) => {
       notices = stopped.map(session => "{session}: stopped by the erasure\n")
       io.write_stdout("{notices.join("")}{receipt.summary()}\n") catch error {
         fail Unconfirmed { person, cause: :output(error) }
       }
     }
-    :already(receipt) => Console.print("nothing more to erase since {receipt.summary()}")
+    :repeated(receipt) => Console.print("nothing more to erase since {receipt.summary()}")
   }
 }
 

@@ -27,7 +27,8 @@ pub unique type Store {
 // Whether every commit in memory is in a file.
 pub spec fn Store.is_in_step(self) -> Bool { @commit_files.size == @engine.history.now() }
 
-pub type Erased = now(Receipt, stopped: List<Name>) | already(Receipt)
+// The answer to a request to erase. A receipt is repeated if there was nothing more to erase.
+pub type Confirmation = issued(Receipt, stopped: List<Name>) | repeated(Receipt)
 
 // Returns the new moment once it's durable, or none if the transaction wrote nothing.
 pub fn Store.commit(edit self, session: Name) -> Size? {
@@ -52,11 +53,11 @@ pub fn Store.commit(edit self, session: Name) -> Size? {
 
 // Returns once the erasure is confirmed. If there's nothing to erase it writes nothing, so a
 // mistyped name gets no receipt, and a repeated request gets the same one.
-pub fn Store.erase(edit self, person: Name) -> Erased {
+pub fn Store.erase(edit self, person: Name) -> Confirmation {
   proved require @is_in_step()
   claim @is_in_step() and @commit_files == old @commit_files
   claim before LogFiles.rewrite(_, _, _) { LogFiles.append returned _ }
-  claim if succeeds and result is :now(_, _) { Store.finish_erasure returned _ }
+  claim if succeeds and result is :issued(_, _) { Store.finish_erasure returned _ }
 
   // No receipt is given, even a repeated one, unless the folder has been checked.
   claim if succeeds { LogFiles.refuse_changes returned _ }
@@ -69,7 +70,9 @@ pub fn Store.erase(edit self, person: Name) -> Erased {
   }
 
   claim if succeeds { has_rewritten_all(was, commit_files, person) }
-  claim before LogFiles.rewrite(_, file, _) { is_due(was, commit_files, person, file) }
+  claim before LogFiles.rewrite(_, file, _) {
+    holds_version_to_blank(was, commit_files, person, file)
+  }
 
   // In memory and in each commit that it writes back, those versions are blanked and no others.
   claim @engine.history.is_erasure_of(was, person)
@@ -77,21 +80,21 @@ pub fn Store.erase(edit self, person: Name) -> Erased {
 
   // Whoever has a value in the store gets a new receipt, which is the one that was logged.
   spec held = range_list(0, was.versions.size).count(id => must_erase(was.versions, id, person))
-  claim if fails Refusal(_) or (succeeds and result is :already(_)) { held == 0 }
-  claim if succeeds and result is :now(issued, _) {
-    issued.person == person
-      and issued.versions == held
-      and any LogFiles.append(_, logged) returned _ { logged == :erasure_begun(issued) }
+  claim if fails Refusal(_) or (succeeds and result is :repeated(_)) { held == 0 }
+  claim if succeeds and result is :issued(given, _) {
+    given.person == person
+      and given.versions == held
+      and any LogFiles.append(_, logged) returned _ { logged == :erasure_begun(given) }
   }
 
   // A new receipt is in the checkpoint before it's given, along with the earlier ones.
-  claim if succeeds and result is :now(issued, _) {
-    @log.checkpoint().receipts == old @receipts + [issued]
+  claim if succeeds and result is :issued(given, _) {
+    @log.checkpoint().receipts == old @receipts + [given]
   }
 
   // A repeated receipt is that person's own.
-  claim if succeeds and result is :already(repeated) {
-    repeated.person == person and @receipts.has(repeated)
+  claim if succeeds and result is :repeated(given) {
+    given.person == person and @receipts.has(given)
   }
 
   // If it fails, it either has tried to write nothing or says that it may have begun.
@@ -99,24 +102,24 @@ pub fn Store.erase(edit self, person: Name) -> Erased {
     fails Unconfirmed(told) and told.person == person
   }
 
-  erasure = @engine.erase(person)
-  if erasure.blanked.is_empty() and erasure.stopped.is_empty() {
+  effects = @engine.erase(person)
+  if effects.blanked.is_empty() and effects.stopped.is_empty() {
     earlier = @receipts.last_where(each => each.person == person) else fail Refusal.nothing_held
     @log.refuse_changes()
-    return :already(earlier)
+    return :repeated(earlier)
   }
 
-  moments = moments_of(@engine.history, erasure.blanked)
+  moments = moments_of(@engine.history, effects.blanked)
   files = files_of(@commit_files, moments)
   prove covers(files, was, commit_files, person)
   receipt = Receipt {
     number: @receipts.size + 1,
     person,
-    versions: erasure.blanked.size,
-    copies: erasure.blanked.count(id => @engine.history.versions[id].field.owner != person),
+    versions: effects.blanked.size,
+    copies: effects.blanked.count(id => @engine.history.versions[id].field.owner != person),
     log_entries: moments.size,
     files: files.size,
-    transactions: erasure.stopped.size,
+    transactions: effects.stopped.size,
   }
 
   // Even an append that fails may leave its entry in the log, for the next run to carry out.
@@ -127,7 +130,7 @@ pub fn Store.erase(edit self, person: Name) -> Erased {
     fail_while_erasing(person, cause)
   }
 
-  :now(receipt, erasure.stopped)
+  :issued(receipt, effects.stopped)
 }
 
 // Brings these files in line with the history, which has its markers already.
@@ -141,11 +144,11 @@ fn Store.finish_erasure(edit self, take receipt: Receipt, files: [Int]) {
 
   // The confirmation is logged only when every one of the files has been rewritten.
   claim before LogFiles.append(_, _) {
-    every due in files { is_rewritten(due) }
+    every listed in files { is_rewritten(listed) }
   }
 
   claim if succeeds {
-    every due in files { is_rewritten(due) }
+    every listed in files { is_rewritten(listed) }
   }
 
   claim if succeeds { @receipts == old @receipts + [old receipt] }
@@ -163,7 +166,7 @@ fn Store.finish_erasure(edit self, take receipt: Receipt, files: [Int]) {
   // Newest first, so that no copy on disk ever outlives its original. A history refuses those.
   for position, file in reverse files {
     // Without this, the proofs in `erase` and `recover` are found only some of the time.
-    invariant every due in files[position..] { is_rewritten(due) }
+    invariant every listed in files[position..] { is_rewritten(listed) }
 
     @log.rewrite(file, found => {
       :commit(commit) = found else return found
@@ -208,7 +211,12 @@ fn files_of(commit_files: [Int], moments: [Size]) -> List<Int> {
 }
 
 // Whether a file holds a version that erasing the person has to blank.
-spec fn is_due(history: History, commit_files: [Int], person: Name, file: Int) -> Bool {
+spec fn holds_version_to_blank(
+  history: History,
+  commit_files: [Int],
+  person: Name,
+  file: Int,
+) -> Bool {
   any id in 0..history.versions.size {
     must_erase(history.versions, id, person) and commit_files.get(history.moment_of(id) - 1) == file
   }

@@ -320,7 +320,7 @@ fn erasure_lines(texts: [Text]) -> List<Text> {
 }
 
 // Tries the store with these texts in its files, and then puts the right ones back.
-fn check_rollback(texts: [Text]) {
+fn check_gone_back(texts: [Text]) {
   (right, listing, receipts) = (disk.log_texts(), run(survey).stdout, run("receipts"))
   files: Files = texts.map(text => some(text))
 
@@ -368,11 +368,11 @@ test "whichever files are put back or cut, nothing before the latest receipt is 
       index = right.size - 1 - distance
       var alone = copy right
       alone[index] = fate.text(backups, index)
-      check_rollback(alone)
+      check_gone_back(alone)
       together[index] = alone[index]
     }
 
-    check_rollback(together)
+    check_gone_back(together)
   })
 }
 
@@ -382,7 +382,7 @@ test "no file but the last can lose its end unnoticed" with scenarios {
     var texts = disk.log_texts()
     edit text = texts[each(0..texts.size)]
     text.truncate((text.trim_end().find_last('\n') else -1) + 1)
-    check_rollback(texts)
+    check_gone_back(texts)
   })
 }
 
