@@ -2,7 +2,7 @@
 import sim
 import server/scenarios { CommandResult, main_host, remove_file, run_command, write_file }
 import ./disk
-import ./main as lethe
+import ./scenes { run, with_empty_store }
 
 // It takes several reads, and the first of them ends inside the name.
 fn script_for(person: Str) -> Text {
@@ -25,10 +25,9 @@ fn apply(change: Change) {
 }
 
 fn with_script(scene: fn()) {
-  scenarios.run(lethe.main, autostart: false, () => {
-    disk.create_store(:one_file)
+  with_empty_store(() => {
     sets = ["c1", "c11", "c111", "c12", "c22"].map(person => "s: set {person}/name \"kept\"\n")
-    expect run_command("run db", input: "s: begin\n{sets.join("")}s: commit").exit_code == 0
+    expect run("s: begin\n{sets.join("")}s: commit").exit_code == 0
     write_file("script", script_for("c11"))
     scene()
   })

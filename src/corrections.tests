@@ -1,16 +1,6 @@
 // Clerks take back their slips, through the real main.
-import server/scenarios { CommandResult, count_files_containing, run_command }
-import ./disk
-import ./main as lethe
-
-fn with_empty_store(scene: fn()) {
-  scenarios.run(lethe.main, autostart: false, () => {
-    disk.create_store(:one_file)
-    scene()
-  })
-}
-
-fn run(lines: Str) -> CommandResult { run_command("run db", input: lines) }
+import server/scenarios { CommandResult, count_files_containing }
+import ./scenes { run, with_empty_store }
 
 fn redo_a_letter() {
   lines = """

@@ -1,7 +1,6 @@
 // Runs scripts that end early, as when the program that was writing one has died.
 import server/scenarios { CommandResult, run_command, write_file }
-import ./disk
-import ./main as lethe
+import ./scenes { run, with_empty_store }
 
 type Source = standard_input | file
 
@@ -24,9 +23,8 @@ const intake = """
   """
 
 test "an erase line with no newline erases nobody, and earlier commits stay" with scenarios {
-  scenarios.run(lethe.main, autostart: false, () => {
+  with_empty_store(() => {
     source = each(Source.all)
-    disk.create_store(:one_file)
     expect run_from(source, "{intake}erase c104") == CommandResult {
       exit_code: 2,
       stdout: "s: committed moment 1\n",
@@ -71,8 +69,7 @@ fn script_of(lines: [Line], has_mark: Bool) -> List<u8> {
 
 // Runs the first `size` bytes of a script, which have to erase just those whose lines are whole.
 fn check_cut(source: Source, lines: [Line], has_mark: Bool, size: Int) {
-  scenarios.run(lethe.main, autostart: false, () => {
-    disk.create_store(:one_file)
+  with_empty_store(() => {
     sets = Person.all.map(person => "s: set {person.name}/name \"kept\"\n")
     expect run_from(source, "s: begin\n{sets.join("")}s: commit").exit_code == 0
     _ = run_from(source, script_of(lines, has_mark)[..size])

@@ -1,5 +1,5 @@
 // Looks at the files of a scene's store, db, as plain text and without the store's own code.
-import server/scenarios { CommandResult, read_file, run_command }
+import server/scenarios { read_file }
 
 // How a log is cut into files.
 pub table Layout | file_bytes: Int {
@@ -7,10 +7,6 @@ pub table Layout | file_bytes: Int {
   about_two_each | 250
   several_each   | 420
   one_file       | 1_000_000
-}
-
-pub fn create_store(layout: Layout) {
-  expect run_command("init db --file-bytes {layout.file_bytes}") == CommandResult {}
 }
 
 pub const settings_path = "db/settings.json"

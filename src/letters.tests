@@ -1,9 +1,6 @@
 // The desk's letters and rotas, through the real main. Each function is one run on the same store.
 import server/scenarios { CommandResult, count_files_containing, read_file, run_command }
-import ./disk
-import ./main as lethe
-
-fn run(lines: Str) -> CommandResult { run_command("run db", input: lines) }
+import ./scenes { run, with_empty_store, with_machine }
 
 fn build_a_rota() {
   lines = """
@@ -180,8 +177,7 @@ fn leave_a_brace_open() {
 }
 
 test "a rota loses one person's name at a time" with scenarios {
-  scenarios.run(lethe.main, autostart: false, () => {
-    disk.create_store(:one_file)
+  with_empty_store(() => {
     build_a_rota()
     erase_ada()
     expect count_files_containing("Ada Quill") + count_files_containing("come to") == 0
@@ -194,7 +190,7 @@ test "a rota loses one person's name at a time" with scenarios {
 }
 
 test "the files don't tell how long a blanked part was" with scenarios {
-  scenarios.run(lethe.main, autostart: false, () => {
+  with_machine(() => {
     left = ["", "Ada Quill".repeat(50)].map(name => {
       store = "db{name.size}"
       lines = """

@@ -2,9 +2,7 @@
 import json
 import server/scenarios { CommandResult, read_file_bytes, run_command, write_file }
 import ./disk { Layout, log_path }
-import ./main as lethe
-
-fn run(lines: Str) -> CommandResult { run_command("run db", input: lines) }
+import ./scenes { run, with_machine }
 
 const ada_entry = "ac43033d\t"
   + `{"commit":{"moment":1,"versions":[{"field":"ada/name","content":{"value":"Ada Quill"}}]}}`
@@ -18,7 +16,7 @@ const add_cy = "s: begin\ns: set cy/name \"Cy Dunn\"\ns: commit\n"
 
 // The checkpoint counts the first `counted` of these files.
 fn with_log(layout: Layout, counted: Int, texts: [Text], scene: fn()) {
-  scenarios.run(lethe.main, autostart: false, () => {
+  with_machine(() => {
     checkpoint = "\{\"files\":{counted},\"receipts\":[],\"moment\":{counted - 1}}"
     write_file(
       disk.settings_path,

@@ -4,16 +4,7 @@ import server/scenarios {
   write_file,
 }
 import ./disk { Layout, log_path }
-import ./main as lethe
-
-fn with_empty_store(layout: Layout, scene: fn()) {
-  scenarios.run(lethe.main, autostart: false, () => {
-    disk.create_store(layout)
-    scene()
-  })
-}
-
-fn run(lines: Str) -> CommandResult { run_command("run db", input: lines) }
+import ./scenes { run, with_empty_store }
 
 fn commit_of(person: Str) -> Text { "s: begin\ns: set {person}/name \"{person}'s\"\ns: commit\n" }
 

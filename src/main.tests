@@ -1,10 +1,11 @@
 // These tests run the real main on a simulated machine.
 import server/scenarios {
-  CommandResult, check_all_or_nothing, check_concurrent, becomes_true, count_files_containing,
+  CommandResult, becomes_true, check_all_or_nothing, check_concurrent, count_files_containing,
   power_loss, read_file, remove_file, run_command, start_command, write_file,
 }
 import ./disk { Layout }
 import ./entry { Commit }
+import ./scenes { first_answer, run, start_run, with_empty_store }
 
 const intake = """
   ann: begin
@@ -25,14 +26,11 @@ const intake = """
 
 // Runs a scene on a store that has the intake's four commits, by default each in a file of its own.
 fn with_store(layout: Layout = :one_entry_each, scene: fn()) {
-  scenarios.run(main, autostart: false, () => {
-    disk.create_store(layout)
+  with_empty_store(layout, () => {
     expect run(intake).exit_code == 0
     scene()
   })
 }
-
-fn run(lines: Str) -> CommandResult { run_command("run db", input: lines) }
 
 test "each layout puts the intake in other files" with scenarios {
   layout = each(Layout.all)
@@ -383,12 +381,10 @@ test "a killed erasure isn't confirmed in a store that's refused" with scenarios
 
 test "a copy of a file that's made during a run holds up the receipt" with scenarios {
   with_store(() => {
-    session = start_command("run db")
-    session.type_text("show at 0\n")
-    expect becomes_true(1s, () => session.stdout() == "moment 0\n")
+    session = start_run()
     write_file("db/backup", "ada@example.org")
     session.type_text("erase ada\n")
-    expect session.wait_for_exit(1m) == 3 and session.stdout() == "moment 0\n"
+    expect session.wait_for_exit(1m) == 3 and session.stdout() == first_answer
 
     remove_file("db/backup")
     expect run("receipts").stdout == ada_receipt
@@ -400,14 +396,12 @@ const may_have_begun =
 
 test "an erasure that fails over a stray file says that it may have begun" with scenarios {
   with_store(() => {
-    session = start_command("run db")
-    session.type_text("show at 0\n")
-    expect becomes_true(1s, () => session.stdout() == "moment 0\n")
+    session = start_run()
     write_file("db/.DS_Store", "")
     session.type_text("erase ada\n")
 
     cause = `lethe: ".DS_Store" isn't one of the store's files, so move it out of the folder`
-    expect session.wait_for_exit(1m) == 3 and session.stdout() == "moment 0\n"
+    expect session.wait_for_exit(1m) == 3 and session.stdout() == first_answer
     expect session.stderr() == cause + may_have_begun
 
     // This one can't open the store, so it changes nothing.
@@ -433,9 +427,7 @@ test "a refusal for an emptied file tells of an erasure that's unconfirmed" with
 
 test "a file that's replaced during a run is reported, and gets no receipt" with scenarios {
   with_store(() => {
-    session = start_command("run db")
-    session.type_text("show at 0\n")
-    expect becomes_true(1s, () => session.stdout() == "moment 0\n")
+    session = start_run()
     write_file("db/000002.log", entry.encode(:commit(Commit {
       moment: each(0, 3, 23),
       versions: [],
@@ -443,7 +435,7 @@ test "a file that's replaced during a run is reported, and gets no receipt" with
 
     session.type_text("erase ada\n")
 
-    expect session.wait_for_exit(1m) == 3 and session.stdout() == "moment 0\n"
+    expect session.wait_for_exit(1m) == 3 and session.stdout() == first_answer
     expect session.stderr()
       == "lethe: \"000002.log\" was changed by something else during this run{may_have_begun}"
   })
@@ -451,13 +443,11 @@ test "a file that's replaced during a run is reported, and gets no receipt" with
 
 test "a copy that's named like the next log file holds up the receipt" with scenarios {
   with_store(:one_file, () => {
-    session = start_command("run db")
-    session.type_text("show at 0\n")
-    expect becomes_true(1s, () => session.stdout() == "moment 0\n")
+    session = start_run()
     write_file("db/000002.log", disk.log_texts()[0])
     session.type_text("erase ada\n")
     session.close_input()
-    expect (session.wait_for_exit(1m), session.stdout()) == (3, "moment 0\n")
+    expect (session.wait_for_exit(1m), session.stdout()) == (3, first_answer)
 
     remove_file("db/000002.log")
     expect run("receipts").stdout == ada_receipt.replace("3 files", "1 file")
@@ -479,9 +469,7 @@ test "a receipt isn't repeated once the values are back in the folder" with scen
 
 test "a commit that starts a new file isn't confirmed where it can't be read back" with scenarios {
   with_store(() => {
-    session = start_command("run db")
-    session.type_text("show at 0\n")
-    expect becomes_true(1s, () => session.stdout() == "moment 0\n")
+    session = start_run()
     if each(true, false) {
       write_file("db/000005.log", disk.log_texts()[0])
     } else {
@@ -490,7 +478,7 @@ test "a commit that starts a new file isn't confirmed where it can't be read bac
 
     session.type_text(change)
     session.close_input()
-    expect (session.wait_for_exit(1m), session.stdout()) == (3, "moment 0\n")
+    expect (session.wait_for_exit(1m), session.stdout()) == (3, first_answer)
   })
 }
 

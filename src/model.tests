@@ -170,10 +170,6 @@ pub fn Model.compose(edit self, session: Str, to: Str, items: [Item]) {
   @write(session, to, cell)
 }
 
-pub fn Model.has_savepoint(self, session: Str) -> Bool {
-  @sessions.get(session) is some(work) and not work.savepoints.is_empty()
-}
-
 pub fn Model.mark_savepoint(edit self, session: Str, name: Str) {
   writes = @work(session).writes
   @sessions[session].savepoints.retain(savepoint => savepoint.name != name)

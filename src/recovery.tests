@@ -4,14 +4,13 @@ import server/scenarios {
   CommandResult, becomes_true, main_host, power_loss, run_command, set_disk_fault, start_command,
 }
 import ./disk { Layout }
-import ./main as lethe
+import ./scenes { run, with_empty_store }
 import ./sessions { Author }
 
 // An erasure that's about to be tried, with the store as it is and as it should become.
 type Trial { person: Text, command: Text, receipt: Text, before: Author, after: Author }
 
-fn Trial.new(seed: u32, layout: Layout) -> Trial {
-  disk.create_store(layout)
+fn Trial.new(seed: u32) -> Trial {
   var before = Author.new(seed)
   person = before.person()
   before.play_past(person)
@@ -44,20 +43,20 @@ fn Trial.check_finished(edit self) {
   @after.check_files()
   power_loss()
   (survey, stdout) = @after.survey()
-  expect run_command("run db", input: survey) == CommandResult { stdout }
+  expect run(survey) == CommandResult { stdout }
   @after.play_run(20)
 }
 
 fn erase_while_failing(seed: u32, layout: Layout) {
-  scenarios.run(lethe.main, autostart: false, () => {
-    var trial = Trial.new(seed, layout)
+  with_empty_store(layout, () => {
+    var trial = Trial.new(seed)
     log = disk.log_texts().join("")
     first_try = simulate(() => run_command(trial.command))
     if disk.log_texts().join("") != log { trial.check_warning(first_try) }
     trial.check_answer(first_try, trial.receipt)
 
     (survey, as_before) = trial.before.survey()
-    seen = run_command("run db", input: survey).stdout
+    seen = run(survey).stdout
     if seen == as_before {
       expect first_try.stdout == ""
       trial.before.check_files()
@@ -120,15 +119,15 @@ fn Trial.kill_at(self, stage: Stage) {
 }
 
 fn resume_while_failing(seed: u32, layout: Layout, stage: Stage) {
-  scenarios.run(lethe.main, autostart: false, () => {
-    var trial = Trial.new(seed, layout)
+  with_empty_store(layout, () => {
+    var trial = Trial.new(seed)
     trial.kill_at(stage)
     progress = erasure_progress()
     erasures = count_in_log("erasure_begun")
 
     // This run only reads, but it has to finish the erasure first.
     (survey, as_after) = trial.after.survey()
-    resumed = simulate(() => run_command("run db", input: survey))
+    resumed = simulate(() => run(survey))
     if erasure_progress() > progress { trial.check_warning(resumed) }
     trial.check_answer(resumed, as_after)
 
@@ -158,7 +157,7 @@ const wide_seed: u32 = 109
 
 // If an edit to the random sessions breaks this, find another seed.
 test "the wide store's erasure takes several files, and several commits in one" with scenarios {
-  scenarios.run(lethe.main, autostart: false, () => {
-    expect Trial.new(wide_seed, :several_each).receipt.contains("7 log entries, 4 files")
+  with_empty_store(:several_each, () => {
+    expect Trial.new(wide_seed).receipt.contains("7 log entries, 4 files")
   })
 }

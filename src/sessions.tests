@@ -1,11 +1,9 @@
 // Runs the real main on random scripts of interleaved sessions, and compares it with the model.
 import random
-import server/scenarios {
-  HostProcess, becomes_true, count_files_containing, run_command, start_command,
-}
+import server/scenarios { HostProcess, becomes_true, count_files_containing, start_command }
 import ./disk { Layout }
-import ./main as lethe
 import ./model { Item, Model }
+import ./scenes { run, start_run, with_empty_store }
 
 const session_names: List<Text> = ["ann", "ben", "cat"]
 const savepoint_names: List<Text> = ["p", "q", "r"]
@@ -294,8 +292,7 @@ test "random sessions print what the model does, and the files hold only its val
   layout: Layout,
 ) with scenarios {
   set_time_limit(120s)
-  scenarios.run(lethe.main, autostart: false, () => {
-    disk.create_store(layout)
+  with_empty_store(layout, () => {
     var author = Author.new(seed)
     for _ in 0..3 { author.play_run(120) }
   })
@@ -305,15 +302,14 @@ test "two erasures leave every field reading the same in either order" (seed: u3
   set_time_limit(120s)
   var listings = List<Text>()
   for is_reversed in [false, true] {
-    scenarios.run(lethe.main, autostart: false, () => {
-      disk.create_store(:one_file)
+    with_empty_store(() => {
       var author = Author.new(seed)
       var pair = [author.person(), author.person()]
       author.play_past(pair[0])
       if is_reversed { pair.reverse() }
-      expect run_command("run db", input: "erase {pair[0]}\nerase {pair[1]}\n").stderr == ""
+      expect run("erase {pair[0]}\nerase {pair[1]}\n").stderr == ""
 
-      listing = run_command("run db", input: author.survey().0.trim_suffix("receipts\n"))
+      listing = run(author.survey().0.trim_suffix("receipts\n"))
       expect listing.exit_code == 0
       listings.push(listing.stdout)
     })

@@ -3,18 +3,20 @@ import server/scenarios {
   becomes_true, read_file, remove_file, run_command, start_command, write_file,
 }
 import ./disk { Layout, log_path }
-import ./main as lethe
+import ./scenes { run, with_empty_store }
 
-// Makes a store in which each of five commits has a value of Ada's, Bob's and Cy's.
-fn fill(layout: Layout) {
-  disk.create_store(layout)
+// Runs a scene on a store in which each of five commits has a value of Ada's, Bob's and Cy's.
+fn with_notes(layout: Layout, scene: fn()) {
   var script = ""
   for moment in 1..=5 {
     sets = ["ada", "bob", "cy"].map(person => "ann: set {person}/note \"{person}'s {moment}\"\n")
     script += "ann: begin\n{sets.join("")}ann: commit\n"
   }
 
-  expect run_command("run db", input: script).exit_code == 0
+  with_empty_store(layout, () => {
+    expect run(script).exit_code == 0
+    scene()
+  })
 }
 
 type Change =
@@ -48,8 +50,7 @@ test "whatever is done to a log during a run, no receipt is printed after it" (
   file: u8,
   is_repeat: Bool,
 ) with scenarios {
-  scenarios.run(lethe.main, autostart: false, () => {
-    fill(layout)
+  with_notes(layout, () => {
     backups = disk.log_texts()
     session = start_command("run db")
     session.type_text("erase ada\n")
@@ -91,8 +92,7 @@ test "whatever is done to a log between runs, a run that refuses it leaves it al
   change: Change,
   file: u8,
 ) with scenarios {
-  scenarios.run(lethe.main, autostart: false, () => {
-    fill(layout)
+  with_notes(layout, () => {
     backups = disk.log_texts()
     expect run_command("erase db ada").exit_code == 0
     confirmed_files = disk.log_texts().size
@@ -101,7 +101,7 @@ test "whatever is done to a log between runs, a run that refuses it leaves it al
     tamper(change, file, backups)
 
     before = List.filled_by(file_count + 2, index => read_file(log_path(index)))
-    result = run_command("run db", input: "show")
+    result = run("show")
     if result.exit_code == 0 {
       // Only a log that has lost its very end, after the latest receipt, can pass for a sound one.
       expect Int(file) % file_count == file_count - 1
