@@ -1,10 +1,13 @@
-// Takes a store's log back in time between runs, by removing its files or putting old ones back.
+// Takes a store's log back in time between runs, by removing or cutting its files, or putting old
+// ones back.
 import server/scenarios {
-  CommandResult, becomes_true, power_loss, read_file, remove_file, run_command, start_command,
-  write_file,
+  CommandResult, becomes_true, count_files_containing, power_loss, read_file, remove_file,
+  run_command, start_command, write_file,
 }
 import ./disk { Layout, log_path }
+import ./intake { ada_receipt, every_moment, may_have_begun, with_intake }
 import ./scenes { run, with_empty_store }
+import ./tampering { ada_entry, add_cy, bob_entry, bob_snapshot, with_log }
 
 fn commit_of(person: Str) -> Text { "s: begin\ns: set {person}/name \"{person}'s\"\ns: commit\n" }
 
@@ -39,6 +42,42 @@ test "a log from before an erasure is refused" with scenarios {
     expect run_command("erase db ada").exit_code == 0
     write_file("db/000001.log", each(backup, ""))
     expect run("show\nreceipts\n") == lost(1, "ada")
+  })
+}
+
+test "an earlier file that's put back after an erasure is never read out" with scenarios {
+  with_intake(() => {
+    name = "db/00000{each(1, 2, 4)}.log"
+    backup = read_file(name) else panic("the intake wrote it")
+    expect run_command("erase db ada").exit_code == 0
+    write_file(name, backup)
+
+    result = run(every_moment)
+    expect result.exit_code == 3 and result.stdout == ""
+  })
+}
+
+test "a killed erasure isn't confirmed in a store that's refused" with scenarios {
+  with_intake(() => {
+    backup = disk.log_texts()[0]
+    expect run_command("erase db ada").exit_code == 0
+    sound = disk.log_texts()[0]
+    settings = disk.settings_text()
+    bob_receipt = run_command("erase db bob").stdout
+
+    // Bob's erasure was killed before it reached the first file, which is then swapped by mistake.
+    write_file(disk.settings_path, settings)
+    remove_file("db/000008.log")
+    write_file("db/000001.log", backup)
+    expect run("receipts").exit_code == 3
+
+    write_file("db/000001.log", sound)
+    expect run("receipts") == CommandResult {
+      stdout: ada_receipt + bob_receipt,
+      stderr: "finished erasure 2, which had been cut short\n",
+    }
+
+    expect count_files_containing("bob@example.org") == 0
   })
 }
 
@@ -254,6 +293,37 @@ test "whichever file has no whole entry left, the store is refused" (
     }
 
     _ = refusal_of(files)
+  })
+}
+
+test "an emptied last file gets the store refused, until its entry is back" with scenarios {
+  refusal = CommandResult {
+    exit_code: 3,
+    stderr: "lethe: \"000002.log\" has held an entry, and no longer has a whole one\n",
+  }
+
+  with_log(:one_entry_each, counted: 2, ["{ada_entry}\n", ""], () => {
+    expect run(add_cy) == refusal
+    write_file(log_path(1), bob_entry[..40])
+    expect run_command("erase db ada") == refusal
+    expect disk.log_texts() == ["{ada_entry}\n", Text(bob_entry[..40])]
+
+    write_file(log_path(1), bob_entry)
+    expect run("receipts\nshow\n{add_cy}")
+      == CommandResult { stdout: "{bob_snapshot}s: committed moment 3\n" }
+  })
+}
+
+test "a refusal for an emptied file tells of an erasure that's unconfirmed" with scenarios {
+  with_intake(() => {
+    // The run was killed once the checkpoint had the confirmation's file, but not yet the receipt.
+    settings = disk.settings_text().replace(`"files":4`, `"files":6`)
+    expect run_command("erase db ada").exit_code == 0
+    write_file(disk.settings_path, settings)
+    write_file("db/000006.log", "")
+
+    cause = `lethe: "000006.log" has held an entry, and no longer has a whole one`
+    expect run("show") == CommandResult { exit_code: 3, stderr: cause + may_have_begun }
   })
 }
 

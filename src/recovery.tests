@@ -1,13 +1,91 @@
-// Erases from random stores while the machine fails, and compares what's left with the model.
+// Commits and erases while the machine fails, and checks what the next run finds.
 import file_trees
 import server/scenarios {
-  CommandResult, becomes_true, main_host, power_loss, run_command, set_disk_fault, start_command,
+  CommandResult, becomes_true, check_all_or_nothing, count_files_containing, main_host, power_loss,
+  read_file, remove_file, run_command, set_disk_fault, start_command, write_file,
 }
 import ./disk { Layout }
+import ./intake { ada_receipt, blanked, every_moment, files_with_ada, later_commit, with_intake }
 import ./scenes { run, with_empty_store }
 import ./sessions { Author }
 
-// An erasure that's about to be tried, with the store as it is and as it should become.
+test "whatever fails, a commit is kept whole or not at all" with scenarios {
+  set_time_limit(120s)
+  with_intake(each(Layout.all), () => {
+    write_file("look", "get cy/application.email\nget bob/application.phone")
+    check_all_or_nothing("run db", input: later_commit, reads: ["run db look"])
+  })
+}
+
+test "whatever fails, an erasure happens whole or not at all" with scenarios {
+  set_time_limit(120s)
+  with_intake(each(Layout.all), () => {
+    write_file("look", "{every_moment}\nreceipts")
+    check_all_or_nothing("erase db ada", reads: ["run db look"])
+  })
+}
+
+test "whatever fails, a receipt means that no file holds the person" with scenarios {
+  with_intake(() => {
+    before = run(every_moment).stdout
+    first_try = simulate(() => run_command("erase db ada"))
+    if first_try.stdout != "" {
+      expect first_try.stdout == ada_receipt and files_with_ada() == 0
+    }
+
+    expect run_command("erase db ada").stdout.trim_prefix("nothing more to erase since ")
+      == ada_receipt
+    expect files_with_ada() == 0
+    power_loss()
+    expect run("{every_moment}\nreceipts")
+      == CommandResult { stdout: blanked(before) + ada_receipt }
+  })
+}
+
+// The failure may leave Bob's or Cy's values in a half-written copy of a file, or in a torn entry.
+test "what a failed run leaves behind doesn't escape a later erasure" with scenarios {
+  set_time_limit(120s)
+  with_intake(each(Layout.all), () => {
+    _ = simulate(() => run("{later_commit}\nerase ada\n"))
+    expect run("{later_commit}\nerase bob\nerase cy\n").exit_code == 0
+    expect count_files_containing("bob@example") + count_files_containing("cy@example") == 0
+  })
+}
+
+test "a killed erasure is finished before the next read" with scenarios {
+  with_intake(() => {
+    // A kill after the first rewrite leaves the two older files as they were, and no confirmation.
+    first = read_file("db/000001.log") else panic("the intake wrote it")
+    second = read_file("db/000002.log") else panic("the intake wrote it")
+    settings = disk.settings_text()
+    expect run_command("erase db ada").exit_code == 0
+    write_file(disk.settings_path, settings)
+    write_file("db/000001.log", first)
+    write_file("db/000002.log", second)
+    remove_file("db/000006.log")
+
+    expect run("get ada/application.email at 1\nreceipts") == CommandResult {
+      stdout: "ada/application.email = [erased]\n{ada_receipt}",
+      stderr: "finished erasure 1, which had been cut short\n",
+    }
+
+    expect files_with_ada() == 0
+  })
+}
+
+test "a killed erasure's receipt still counts the transaction that it stopped" with scenarios {
+  with_intake(() => {
+    settings = disk.settings_text()
+    expect run("ben: begin\nben: get desk/badge.email\nerase ada\nben: abort").exit_code == 0
+    write_file(disk.settings_path, settings)
+    remove_file("db/000006.log")
+
+    expect run("receipts").stdout == ada_receipt.replace("0 transactions", "1 transaction")
+  })
+}
+
+// An erasure that's about to be tried on a random store, with the model of that store as it is and
+// as it should become.
 type Trial { person: Text, command: Text, receipt: Text, before: Author, after: Author }
 
 fn Trial.new(seed: u32) -> Trial {

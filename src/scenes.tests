@@ -1,4 +1,12 @@
 // Helpers for the tests that run the real main on a simulated machine, with a store named db.
+// Those tests are filed by what they try:
+// - the answers of a sound store: main, letters (`compose`), corrections (savepoints), and
+//   sessions, which compares random scripts with the model;
+// - a script that's cut short or changes: cut_scripts and changed_scripts;
+// - a kill, a power cut or a failing disk: recovery;
+// - a folder that changes during a run: log_changed_in_run;
+// - a log that changes between runs: log_ends if it still opens, log_damaged if it's refused for a
+//   bad line, and log_gone_back if it's refused for what it has lost.
 import server/scenarios { CommandResult, HostProcess, becomes_true, run_command, start_command }
 import ./disk { Layout }
 import ./main as lethe
