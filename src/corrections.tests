@@ -2,7 +2,7 @@
 import server/scenarios { CommandResult, count_files_containing }
 import ./scenes { run, with_empty_store }
 
-fn redo_a_letter() {
+test "a rollback takes back each kind of write, and no file holds the slip" with scenarios {
   lines = """
     s: begin
     s: set ada/name "Ada Quill"
@@ -38,10 +38,13 @@ fn redo_a_letter() {
       built from ada/name at 1
 
     """
-  expect run(lines) == CommandResult { stdout }
+  with_empty_store(() => {
+    expect run(lines) == CommandResult { stdout }
+    expect count_files_containing(`"Ada Quil"`) == 0
+  })
 }
 
-fn mark_a_name_again() {
+test "a rollback goes to a name's latest mark, and drops the marks after it" with scenarios {
   lines = """
     s: begin
     s: savepoint a
@@ -67,14 +70,28 @@ fn mark_a_name_again() {
     s: refused: there's no such savepoint
     s: refused: there's no such savepoint
     s: desk/room = "4"
-    s: committed moment 2
-    desk/room at 2 = "1"
+    s: committed moment 1
+    desk/room at 1 = "1"
 
     """
-  expect run(lines) == CommandResult { exit_code: 1, stdout }
+  with_empty_store(() => { expect run(lines) == CommandResult { exit_code: 1, stdout } })
 }
 
-fn avoid_a_conflict() {
+fn with_room(scene: fn()) {
+  lines = """
+    s: begin
+    s: set ada/name "Ada Quill"
+    s: set bob/name "Bob Marsh"
+    s: set desk/room "1"
+    s: commit
+    """
+  with_empty_store(() => {
+    expect run(lines).exit_code == 0
+    scene()
+  })
+}
+
+test "a write that's taken back leaves its field to another clerk" with scenarios {
   lines = """
     s: begin
     t: begin
@@ -92,18 +109,19 @@ fn avoid_a_conflict() {
     """
   stdout = """
     t: refused: there's no such savepoint
-    t: committed moment 3
+    t: committed moment 2
     s: desk/room = "1"
-    s: committed moment 4
+    s: committed moment 3
     desk/room = "6"
-    desk/next at 4 = "Bob Marsh"
+    desk/next at 3 = "Bob Marsh"
       copied from bob/name at 1
 
     """
-  expect run(lines) == CommandResult { exit_code: 1, stdout }
+  with_room(() => { expect run(lines) == CommandResult { exit_code: 1, stdout } })
 }
 
-fn leave_nothing_to_write() {
+test "a savepoint lasts only as long as its transaction, even one that writes nothing"
+    with scenarios {
   lines = """
     s: savepoint p
     s: rollback to p
@@ -122,34 +140,35 @@ fn leave_nothing_to_write() {
     s: refused: no transaction is open
     s: committed, with nothing to write
     s: refused: there's no such savepoint
-    desk/room = "6"
+    desk/room = "1"
 
     """
-  expect run(lines) == CommandResult { exit_code: 1, stdout }
+  with_room(() => { expect run(lines) == CommandResult { exit_code: 1, stdout } })
 }
 
-fn erase_bob() {
+test "an erasure follows just the copies that a rollback left" with scenarios {
+  lines = """
+    s: begin
+    s: copy bob/name to desk/next
+    s: savepoint p
+    s: compose desk/letter "Dear \{bob/name}"
+    s: rollback to p
+    s: compose desk/letter "Dear \{ada/name}"
+    s: commit
+    """
   stdout = """
     receipt 1: erased bob: 2 versions (1 copy), 2 log entries, 1 file, 0 transactions stopped
-    moment 4
+    moment 2
       ada/name = "Ada Quill"
       bob/name = [erased]
       desk/letter = "Dear Ada Quill"
       desk/next = [erased]
-      desk/room = "6"
+      desk/room = "1"
 
     """
-  expect run("erase bob\nshow\n") == CommandResult { stdout }
-}
-
-test "forms are corrected, and only what was left in them is kept" with scenarios {
-  with_empty_store(() => {
-    redo_a_letter()
-    expect count_files_containing(`"Ada Quil"`) == 0
-    mark_a_name_again()
-    avoid_a_conflict()
-    leave_nothing_to_write()
-    erase_bob()
+  with_room(() => {
+    expect run(lines).exit_code == 0
+    expect run("erase bob\nshow\n") == CommandResult { stdout }
   })
 }
 

@@ -1,8 +1,8 @@
-// The desk's letters and rotas, through the real main. Each function is one run on the same store.
+// The desk's letters and rotas, through the real main.
 import server/scenarios { CommandResult, count_files_containing, read_file, run_command }
 import ./scenes { run, with_empty_store, with_machine }
 
-fn build_a_rota() {
+fn with_rota(scene: fn()) {
   lines = """
     s: begin
     s: set ada/name "Ada Quill"
@@ -20,12 +20,15 @@ fn build_a_rota() {
     s: compose desk/tag "\{\{\{cy/name}}} \{\{ada/name}}"
     s: copy desk/rota to hall/board
     s: commit
-    show desk
-    trace hall/board
     """
+  with_empty_store(() => {
+    expect run(lines) == CommandResult { stdout: "s: committed moment 1\ns: committed moment 2\n" }
+    scene()
+  })
+}
+
+test "a template is filled in, and traced to its sources" with scenarios {
   stdout = """
-    s: committed moment 1
-    s: committed moment 2
     moment 2
       desk/address = "1 Mill Lane"
       desk/first = "Ada Quill"
@@ -40,30 +43,20 @@ fn build_a_rota() {
       built from bob/name at 1
 
     """
-  expect run(lines) == CommandResult { stdout }
+  with_rota(() => {
+    expect run("show desk\ntrace hall/board") == CommandResult { stdout }
+  })
 }
 
-fn erase_ada() {
+test "an erasure blanks just the parts that came through the person's fields" with scenarios {
   lines = """
-    t: begin
-    t: compose hall/note "See \{hall/board}"
-    u: begin
-    u: compose hall/memo "\{ada/name} \{dee/name} \{bob/name at 9}"
-    u: compose hall/memo "\{ada/name} \{bob/name at 9} \{dee/name}"
     erase ada
-    t: commit
-    u: commit
     show desk
     get ada/letter
     history hall/board
     """
   stdout = """
-    u: refused: there's no value to copy
-    u: refused: that moment hasn't come yet
-    t: stopped by the erasure
-    receipt 1: erased ada: 7 versions (5 copies), 2 log entries, 1 file, 1 transaction stopped
-    t: refused: an erasure stopped this transaction
-    u: committed, with nothing to write
+    receipt 1: erased ada: 7 versions (5 copies), 2 log entries, 1 file, 0 transactions stopped
     moment 2
       desk/address = "1 Mill Lane"
       desk/first = [erased]
@@ -75,10 +68,36 @@ fn erase_ada() {
     hall/board at 2 = "Mon: " [erased] ", Tue: Bob Marsh"
 
     """
-  expect run(lines) == CommandResult { exit_code: 1, stdout }
+  with_rota(() => {
+    expect run(lines) == CommandResult { stdout }
+    expect count_files_containing("Ada Quill") + count_files_containing("come to") == 0
+  })
 }
 
-fn extend_the_rota() {
+test "a compose counts as a read, unless it's refused" with scenarios {
+  lines = """
+    t: begin
+    t: compose hall/note "See \{hall/board}"
+    u: begin
+    u: compose hall/memo "\{ada/name} \{dee/name} \{bob/name at 9}"
+    u: compose hall/memo "\{ada/name} \{bob/name at 9} \{dee/name}"
+    erase ada
+    t: commit
+    u: commit
+    """
+  stdout = """
+    u: refused: there's no value to copy
+    u: refused: that moment hasn't come yet
+    t: stopped by the erasure
+    receipt 1: erased ada: 7 versions (5 copies), 2 log entries, 1 file, 1 transaction stopped
+    t: refused: an erasure stopped this transaction
+    u: committed, with nothing to write
+
+    """
+  with_rota(() => { expect run(lines) == CommandResult { exit_code: 1, stdout } })
+}
+
+test "a partly blank value can be filled in, blanks and all" with scenarios {
   lines = """
     s: begin
     s: set dee/name "Dee Fox"
@@ -101,10 +120,20 @@ fn extend_the_rota() {
       built from dee/name at 3
 
     """
-  expect run(lines) == CommandResult { stdout }
+  with_rota(() => {
+    expect run("t: begin\nt: get ada/name\nerase ada\nt: abort").exit_code == 0
+    expect run(lines) == CommandResult { stdout }
+  })
 }
 
-fn erase_bob_and_the_desk() {
+test "a rota loses one person's name at a time" with scenarios {
+  earlier = """
+    erase ada
+    s: begin
+    s: set dee/name "Dee Fox"
+    s: compose desk/rota "\{desk/rota}, Wed: \{dee/name}, Thu: \{dee/name}"
+    s: commit
+    """
   lines = """
     erase bob
     history desk/rota
@@ -127,11 +156,18 @@ fn erase_bob_and_the_desk() {
     dee/name = "Dee Fox"
 
     """
-  expect run(lines) == CommandResult { exit_code: 1, stdout }
+  with_rota(() => {
+    expect run(earlier).exit_code == 0
+    expect run(lines) == CommandResult { exit_code: 1, stdout }
+    expect count_files_containing("Marsh") + count_files_containing("Mon: ") == 0
+  })
 }
 
-fn count_empty_parts() {
+test "an empty part counts toward the limit, and is erased like any other" with scenarios {
   lines = """
+    s: begin
+    s: set dee/name "Dee Fox"
+    s: commit
     s: begin
     s: set eve/title ""
     s: compose hall/ten "\{eve/title}\{eve/title}\{eve/title}\{eve/title}\{eve/title}\{eve/title}\{eve/title}\{eve/title}\{eve/title}\{eve/title}"
@@ -147,19 +183,20 @@ fn count_empty_parts() {
     get hall/badge
     """
   stdout = """
+    s: committed moment 1
     s: refused: the value would be too large
-    s: committed moment 4
+    s: committed moment 2
     hall/thousand = ""
     hall/more = [unset]
-    receipt 4: erased eve: 5 versions (4 copies), 1 log entry, 1 file, 0 transactions stopped
+    receipt 1: erased eve: 5 versions (4 copies), 1 log entry, 1 file, 0 transactions stopped
     hall/thousand = [erased]
     hall/badge = [erased] "Dee Fox"
 
     """
-  expect run(lines) == CommandResult { exit_code: 1, stdout }
+  with_empty_store(() => { expect run(lines) == CommandResult { exit_code: 1, stdout } })
 }
 
-fn leave_a_brace_open() {
+test "an open brace is text in a set, and a mistake in a template" with scenarios {
   lines = """
     s: begin
     s: set hall/note "Dear \{dee/name"
@@ -173,19 +210,8 @@ fn leave_a_brace_open() {
     """
   stderr = "lethe: line 4: "
     + "a brace in a template has to be doubled, or be part of \{FIELD} or \{FIELD at N}\n"
-  expect run(lines) == CommandResult { exit_code: 2, stdout, stderr }
-}
-
-test "a rota loses one person's name at a time" with scenarios {
   with_empty_store(() => {
-    build_a_rota()
-    erase_ada()
-    expect count_files_containing("Ada Quill") + count_files_containing("come to") == 0
-    extend_the_rota()
-    erase_bob_and_the_desk()
-    expect count_files_containing("Marsh") + count_files_containing("Mon: ") == 0
-    count_empty_parts()
-    leave_a_brace_open()
+    expect run(lines) == CommandResult { exit_code: 2, stdout, stderr }
   })
 }
 
