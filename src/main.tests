@@ -94,6 +94,13 @@ test "a mistake stops the script, and its message doesn't repeat the value" with
   })
 }
 
+test "init exits with 3 if there's a store already" with scenarios {
+  with_intake(() => {
+    expect run_command("init db")
+      == CommandResult { exit_code: 3, stderr: "lethe: a new store needs an empty folder\n" }
+  })
+}
+
 test "two runs at once act as if one ran after the other" with scenarios {
   with_intake(
     () => check_concurrent(
